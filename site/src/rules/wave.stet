@@ -1,0 +1,152 @@
+// Works out what one push does to every tile.
+import ./pace { Millis }
+import ./spot
+import ./tile { Tile, are_linked, is_after_sharp_bend }
+
+// A tile is `blocked` if its wave got to the crossing just before it, and found it taken.
+pub type Fate = unreached | falls(Millis) | blocked(Millis)
+
+pub fn Fate.arrival(self) -> Millis? {
+  match self {
+    :unreached => none
+    :falls(time) | :blocked(time) => time
+  }
+}
+
+pub fn Fate.fall_time(self) -> Millis? {
+  if self is :falls(time) { time } else { none }
+}
+
+// `fates` has an entry for each tile, and `falls` lists the tiles as they go down.
+pub data Run { fates: List<Fate>, falls: List<Int> }
+
+// A wave that has come up to a tile.
+data Front { tile: Int, time: Millis }
+
+pub fn topple(tiles: [Tile]) -> Run {
+  proved require are_linked(tiles)
+  claim result.fates.size == tiles.size
+
+  // No tile falls twice.
+  claim every later in 0..result.falls.size {
+    every earlier in 0..later { result.falls[earlier] != result.falls[later] }
+  }
+
+  claim every index in 0..tiles.size {
+    result.falls.has(index) == (result.fates[index] is :falls(_))
+  }
+
+  // A wave comes to just those tiles whose pushers fall toward them, and takes its time to do it.
+  claim every index in 0..tiles.size {
+    result.fates[index].arrival() == arrival(tiles, result.fates, index)
+  }
+
+  // Only a wave that's ahead of it at a crossing stops it.
+  claim every index in 0..tiles.size {
+    (result.fates[index] is :blocked(_)) == is_beaten(tiles, result.fates, index)
+  }
+
+  var fates = List.filled(tiles.size, Fate.unreached), falls = List<Int>()
+  loop {
+    // Tiles are settled in the order that waves come to them, so a settled fate is final.
+    invariant every index in 0..tiles.size {
+      if fates[index].arrival() is some(time) {
+        arrival(tiles, fates, index) == time
+          and (fates[index] is :blocked(_)) == is_beaten(tiles, fates, index)
+          and leads(tiles, fates, Front { tile: index, time })
+      }
+    }
+
+    front = next_front(tiles, fates) else return Run { fates, falls }
+    if tiles[front.tile].rival is some(rival) and fates[rival] != :unreached {
+      fates[front.tile] = :blocked(front.time)
+    } else {
+      fates[front.tile] = :falls(front.time)
+      falls.push(front.tile)
+    }
+  }
+}
+
+// When a wave comes to a tile, given the falls that are known so far.
+fn arrival(tiles: [Tile], fates: [Fate], index: Int) -> Millis? {
+  pusher = tiles[index].pusher else return 0
+  if is_after_sharp_bend(tiles, index) { return none }
+  (try fates[pusher].fall_time()) + tiles[index].delay
+}
+
+// The wave that's on its way to a tile whose fate isn't settled yet.
+fn waiting_front(tiles: [Tile], fates: [Fate], index: Int) -> Front? {
+  if fates[index] != :unreached { return none }
+  Front { tile: index, time: try arrival(tiles, fates, index) }
+}
+
+fn next_front(tiles: [Tile], fates: [Fate]) -> Front? {
+  claim match result {
+    some(front) => is_waiting(tiles, fates, front) and leads(tiles, fates, front)
+    none => every index in 0..tiles.size { waiting_front(tiles, fates, index) is none }
+  }
+
+  var first: Front? = none
+  for index in 0..tiles.size {
+    invariant if first is some(best) { is_waiting(tiles, fates, best) }
+    invariant every seen in 0..index {
+      if waiting_front(tiles, fates, seen) is some(waiting) {
+        first is some(best) and not is_ahead(tiles, waiting, best)
+      }
+    }
+
+    front = waiting_front(tiles, fates, index) else continue
+    if first is some(other) and is_ahead(tiles, other, front) { continue }
+    first = front
+  }
+
+  first
+}
+
+// The earlier wave is ahead, and then the one on the older line.
+fn is_ahead(tiles: [Tile], front: Front, other: Front) -> Bool {
+  if front.time != other.time { return front.time < other.time }
+  (line, other_line) = (tiles[front.tile].line, tiles[other.tile].line)
+  if line != other_line { line < other_line } else { front.tile < other.tile }
+}
+
+spec fn is_waiting(tiles: [Tile], fates: [Fate], front: Front) -> Bool {
+  0 <= front.tile < tiles.size and waiting_front(tiles, fates, front.tile) == front
+}
+
+spec fn leads(tiles: [Tile], fates: [Fate], front: Front) -> Bool {
+  every index in 0..tiles.size {
+    if waiting_front(tiles, fates, index) is some(waiting) { not is_ahead(tiles, waiting, front) }
+  }
+}
+
+spec fn is_beaten(tiles: [Tile], fates: [Fate], index: Int) -> Bool {
+  rival = tiles[index].rival else return false
+  time = fates[index].arrival() else return false
+  rival_time = fates[rival].arrival() else return false
+  is_ahead(tiles, Front { tile: rival, time: rival_time }, Front { tile: index, time })
+}
+
+// The rule for crossings, in the words of the brief.
+pub proof fn the_earlier_wave_passes(
+  tiles: [Tile],
+  one: Int,
+  other: Int,
+  time: Millis,
+  other_time: Millis,
+) {
+  require are_linked(tiles) and 0 <= one < tiles.size and tiles[one].rival == other
+  require topple(tiles).fates[one].arrival() == time
+  require topple(tiles).fates[other].arrival() == other_time
+  require time < other_time or (time == other_time and tiles[one].line < tiles[other].line)
+  claim topple(tiles).fates[one] == :falls(time)
+  claim topple(tiles).fates[other] == :blocked(other_time)
+}
+
+// No tile falls by itself, ahead of its wave, or round a sharp bend.
+pub proof fn a_tile_needs_a_push(tiles: [Tile], index: Int, pusher: Int, time: Millis) {
+  require are_linked(tiles) and 0 <= index < tiles.size and tiles[index].pusher == pusher
+  require topple(tiles).fates[index] == :falls(time)
+  claim topple(tiles).fates[pusher] is :falls(earlier) and earlier + tiles[index].delay == time
+  claim -40 <= spot.turn(tiles[pusher].heading, tiles[index].heading) <= 40
+}
