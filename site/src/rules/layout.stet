@@ -1,0 +1,132 @@
+// The tiles that a player has set up, and those that are still in the box.
+import ./desert { Desert }
+import ./pace
+import ./spot { Gap, Spot, rounded }
+import ./tile { Tile, are_linked }
+
+// No tile stands this close to another, or further than `longest_gap` from its pusher.
+pub const clearance = 9
+pub const longest_gap = 24
+
+pub type Layout {
+  pub readonly desert: Desert,
+  pub readonly tiles: List<Tile>,
+  pub readonly boxed: Int,
+}
+  // No tile is made or lost, and none is taken from an empty box.
+  claim @tiles.size + @boxed == @desert.tile_count and @boxed >= 0
+  claim @tiles.size >= 1 and are_linked(@tiles)
+  // Two tiles are rivals exactly when their gaps cross.
+  claim every index, tile in @tiles {
+    every other in @tiles { tile.gap().crosses(other.gap()) == (other.rival == index) }
+  }
+
+// The tile that gets the push is already standing.
+pub fn Layout.new(desert: Desert) -> Layout {
+  first = Tile {
+    spot: desert.start,
+    heading: desert.start_heading,
+    line: 0,
+    pusher: none,
+    pushed_from: desert.start,
+    delay: 1,
+  }
+
+  Layout { desert, tiles: [first], boxed: desert.tile_count - 1 }
+}
+
+pub fn Layout.newest(self) -> Int { @tiles.size - 1 }
+
+pub fn Layout.is_end(self, index: Int) -> Bool { not @tiles.any(tile => tile.pusher == index) }
+
+// Takes a tile from the box and stands it at `spot`, where `pusher` will knock it over. It returns
+// false if the box is empty or the tile won't fit.
+pub fn Layout.stand(edit self, pusher: Int, spot: Spot) -> Bool {
+  claim if not result { identical(self, old self) }
+  claim if result {
+    @boxed == old @boxed - 1 and @tiles.size == old @tiles.size + 1
+  }
+
+  claim if result {
+    @tiles[@newest()].spot == spot and @tiles[@newest()].pusher == pusher
+  }
+
+  if not @can_stand(pusher, spot) { return false }
+  var tile = @tile_after(pusher, spot)
+  tile.rival = @crossed_by(tile.gap()).first()
+  if tile.rival is some(rival) { @tiles[rival].rival = @tiles.size }
+  @tiles.push(tile)
+  @boxed -= 1
+  true
+}
+
+pub fn Layout.can_stand(self, pusher: Int, spot: Spot) -> Bool {
+  before = @tiles.get(pusher) else return false
+  @boxed > 0
+    and before.gong is none
+    and @desert.has_sand_at(spot)
+    and spot.is_within(longest_gap, before.spot)
+    and not @tiles.any(other => spot.is_within(clearance, other.spot))
+    and @has_way_for(Gap { from: before.spot, to: spot })
+}
+
+// A crossing is between just two gaps, so that it always has one winner.
+fn Layout.has_way_for(self, gap: Gap) -> Bool {
+  crossed = @crossed_by(gap)
+  crossed.is_empty() or (crossed.size == 1 and @tiles[crossed[0]].rival is none)
+}
+
+fn Layout.crossed_by(self, gap: Gap) -> List<Int> {
+  claim every index in result { 0 <= index < @tiles.size }
+  claim every index, tile in @tiles { result.has(index) == tile.gap().crosses(gap) }
+
+  var crossed = List<Int>()
+  for index, tile in @tiles {
+    invariant every found in crossed { 0 <= found < index and @tiles[found].gap().crosses(gap) }
+
+    if tile.gap().crosses(gap) { crossed.push(index) }
+  }
+
+  crossed
+}
+
+// A tile at the end of a line carries that line on, and any other begins a new one.
+fn Layout.tile_after(self, pusher: Int, spot: Spot) -> Tile {
+  claim result.spot == spot
+    and result.pusher == pusher
+    and result.pushed_from == @tiles[pusher].spot
+
+  from = @tiles[pusher].spot
+  heading = from.heading_to(spot)
+  Tile {
+    spot,
+    heading,
+    line: if @is_end(pusher) { @tiles[pusher].line } else { @line_count() },
+    pusher,
+    pushed_from: from,
+    delay: pace.delay(rounded(from.distance_to(spot)), @desert.dunes.rise(from, spot)),
+    gong: @desert.gong_struck_from(spot, heading),
+  }
+}
+
+pub fn Layout.line_count(self) -> Int {
+  var count = 0
+  for tile in @tiles { count = max(count, tile.line + 1) }
+  count
+}
+
+// Puts a tile back in the box, with all those that it leads to. The first tile always stays.
+pub fn Layout.lift(edit self, lifted: Int) {
+  var rest = Layout(@desert), new_places: List<Int?> = [0]
+  for index, tile in @tiles {
+    pusher = tile.pusher else continue
+    if lifted != 0 and index != lifted and new_places[pusher] is some(place) {
+      if not rest.stand(place, tile.spot) { panic("taking tiles away can only make more room") }
+      new_places.push(rest.newest())
+    } else {
+      new_places.push(none)
+    }
+  }
+
+  self = rest
+}
