@@ -1,0 +1,94 @@
+// Turns the path of a pointer into a line of tiles.
+import ./desert { gong_radius }
+import ./layout { Layout }
+import ./pace { is_sharp, spacing }
+import ./spot { Heading, Spot, turn }
+
+// The line trails this far behind the pointer, which smooths out a shaky hand.
+const leash = 28
+
+// A stroke's first few tiles turn gently, so that a fork works whichever way it's pulled.
+const eased_tiles = 5
+const eased_turn = 36
+
+// Where a tile won't fit, these swerves and gaps are tried in turn. That's how a line threads
+// between the tiles of another, or slides past a rock.
+const swerves = [0, 9, -9, 18, -18, 27, -27, 36, -36]
+const gaps = [spacing, 21, 15, 24, 12]
+
+// A pointer that comes this near one of the last few tiles is backing up. A loop has more tiles
+// than this, so closing one isn't mistaken for that.
+const retreat_reach = 16
+const longest_retreat = 6
+
+// `tip` is the tile that the next one will follow.
+pub data Stroke { tip: Int, laid: Int = 0 }
+
+// Lays tiles toward the pointer, or picks them up if it has come back along the line.
+pub fn Stroke.follow(edit self, edit layout: Layout, pointer: Spot) {
+  if not @retreat(edit layout, pointer) { @advance(edit layout, pointer) }
+}
+
+pub fn Stroke.advance(edit self, edit layout: Layout, pointer: Spot) {
+  gong = layout.desert.gongs.first_where(gong => pointer.is_within(gong_radius + 6, gong.spot))
+  target = gong?.spot else pointer
+  while not layout.tiles[@tip].spot.is_within(leash, target) {
+    if not @step(edit layout, @heading_for(layout, target)) { return }
+  }
+}
+
+fn Stroke.heading_for(self, layout: Layout, target: Spot) -> Heading {
+  tip = layout.tiles[@tip]
+  wanted = tip.spot.heading_to(target)
+  if @laid >= eased_tiles { return wanted }
+  tip.heading + turn(tip.heading, wanted).clamp(-eased_turn, eased_turn)
+}
+
+// Stands one tile, as nearly in this direction as there's room for. It returns false if it can't.
+pub fn Stroke.step(edit self, edit layout: Layout, heading: Heading) -> Bool {
+  tip = layout.tiles[@tip]
+  is_meant_sharply = is_sharp(tip.heading, heading)
+  for swerve in swerves {
+    for gap in gaps {
+      spot = tip.spot.moved(heading + swerve, gap)
+
+      // A swerve mustn't spoil a line that was drawn well.
+      if is_sharp(tip.heading, tip.spot.heading_to(spot)) and not is_meant_sharply { continue }
+      if layout.stand(@tip, spot) {
+        @tip = layout.newest()
+        @laid += 1
+        return true
+      }
+    }
+  }
+
+  false
+}
+
+// This stops at a fork, so that backing up never takes another line with it.
+fn Stroke.retreat(edit self, edit layout: Layout, pointer: Spot) -> Bool {
+  var nearest = pointer.squared_distance_to(layout.tiles[@tip].spot)
+  var first_lifted: Int? = none, index = @tip
+  for _ in 0..longest_retreat {
+    pusher = layout.tiles[index].pusher else break
+    followers = layout.tiles.count(tile => tile.pusher == index)
+    if followers > (if index == @tip { 0 } else { 1 }) { break }
+    behind = layout.tiles[pusher].spot
+    if pointer.is_within(retreat_reach, behind) and pointer.squared_distance_to(behind) < nearest {
+      nearest = pointer.squared_distance_to(behind)
+      first_lifted = index
+    }
+
+    index = pusher
+  }
+
+  @lift_from(edit layout, first_lifted else return false)
+  true
+}
+
+fn Stroke.lift_from(edit self, edit layout: Layout, index: Int) {
+  boxed_before = layout.boxed
+  @tip = layout.tiles[index].pusher else panic("the first tile is never lifted")
+  layout.lift(index)
+  @laid = max(@laid - (layout.boxed - boxed_before), 0)
+}

@@ -1,0 +1,79 @@
+import ./desert { Gong, Rock }
+import ./samples { at, draw, level_desert }
+import ./tile { is_after_sharp_bend }
+import ./wave
+
+fn sharp_bends(layout: Layout) -> Int {
+  List.filled_by(layout.tiles.size, i => i).count(i => is_after_sharp_bend(layout.tiles, i))
+}
+
+// Eleven tiles, from x = 100 to x = 280.
+fn straight() -> Layout {
+  var layout = Layout(level_desert())
+  draw(edit layout, 0, [at(300, 300)])
+  layout
+}
+
+test "tiles stand evenly behind the pointer" {
+  expect straight().tiles.map(tile => tile.spot) == List.filled_by(11, i => at(100 + 18 * i, 300))
+}
+
+test "a square corner makes a sharp bend" {
+  var layout = Layout(level_desert())
+  draw(edit layout, 0, [at(300, 300), at(300, 500)])
+  expect sharp_bends(layout) == 1
+}
+
+test "a fork works whichever way it's pulled" {
+  var layout = straight()
+  target = layout.tiles[5].spot.moved(each(-1, 1) * each(20, 45, 90, 135), 200)
+  draw(edit layout, 5, [target])
+  expect layout.line_count() == 2 and layout.tiles[layout.newest()].spot.is_within(28, target)
+  expect wave.topple(layout.tiles).falls.size == layout.tiles.size
+}
+
+test "a line threads through another, wherever it meets it" {
+  var layout = Layout(level_desert())
+  draw(edit layout, 0, [at(700, 300)])
+  (x, y) = (400 + 2 * each(0..9), 170 + 3 * each(0..6))
+  draw(edit layout, 1, [at(260, 130), at(330, 120), at(380, 140), at(x, y), at(x, 420)])
+  expect layout.tiles[layout.newest()].spot.y > 390
+  expect layout.tiles.count(tile => tile.rival is not none) == 2
+}
+
+test "dragging back along a line picks it up, as far as a fork" {
+  var layout = straight()
+  draw(edit layout, 10, [at(226, 305)])
+  expect layout.tiles.size == 8
+  draw(edit layout, 4, [at(220, 400)])
+  size = layout.tiles.size
+  draw(edit layout, 7, [at(172, 300), at(154, 300)])
+  expect layout.tiles.size == size - 3
+}
+
+test "a pointer on a gong's rim leads the line onto the gong, and no further" {
+  var layout = Layout(level_desert(gongs: [Gong { spot: at(400, 300), beat: 2 }]))
+  draw(edit layout, 0, [at(400, 325), at(600, 300)])
+  expect layout.tiles[layout.newest()].gong == 0 and layout.tiles.size == 16
+}
+
+test "a line stops at a rock, at the edge, and when the box is empty" {
+  (desert, pointer, size) = each(
+    (level_desert(rocks: [Rock { spot: at(300, 300), radius: 100 }]), at(300, 300), 6),
+    (level_desert(), at(2000, 300), 50),
+    (level_desert(tile_count: 4), at(900, 300), 4),
+  )
+  var layout = Layout(desert)
+  draw(edit layout, 0, [pointer])
+  expect layout.tiles.size == size
+}
+
+test "no scribble loses a tile or fells one twice" (strokes: List<(u8, List<(u8, u8)>)>) {
+  var layout = Layout(level_desert(tile_count: 60))
+  for (from, path) in strokes {
+    draw(edit layout, Int(from) % layout.tiles.size, path.map(((x, y)) => at(Int(x), 200 + Int(y))))
+  }
+
+  falls = wave.topple(layout.tiles).falls
+  expect layout.tiles.size + layout.boxed == 60 and Set.of(falls).size == falls.size
+}
