@@ -1,0 +1,76 @@
+// When each gong rings, and how well that keeps time.
+import ./layout { Layout }
+import ./pace { Millis }
+import ./tile { Tile }
+import ./wave { Fate, Run }
+
+// The time that a line's last tile takes to come down on its gong.
+pub const strike_delay = pace.level_delay
+
+// How far from its beat a gong may ring.
+pub const perfect_margin = pace.beat / 10
+pub const on_beat_margin = pace.beat / 4
+
+pub table Verdict | label: Str | stars: Int {
+  silent          | "Silent"   | 0
+  early           | "Early"    | 1
+  late            | "Late"     | 1
+  on_beat         | "On beat"  | 2
+  perfect         | "Perfect"  | 3
+}
+
+pub data Timing { beat: Int, rings_at: Millis? }
+
+pub fn timings(layout: Layout, run: Run) -> List<Timing> {
+  gongs = layout.desert.gongs
+  List.filled_by(gongs.size, gong => Timing {
+    beat: gongs[gong].beat,
+    rings_at: ring_time(layout.tiles, run.fates, gong),
+  })
+}
+
+// A gong rings once, for the first tile that falls on it.
+fn ring_time(tiles: [Tile], fates: [Fate], gong: Int) -> Millis? {
+  require fates.size == tiles.size
+  claim if result is some(time) {
+    any index, tile in tiles {
+      tile.gong == gong and fates[index] is :falls(fall) and time == fall + strike_delay
+    }
+  }
+
+  claim every index, tile in tiles {
+    if tile.gong == gong and fates[index] is :falls(fall) {
+      result is some(time) and time <= fall + strike_delay
+    }
+  }
+
+  var first: Millis? = none
+  for index, tile in tiles {
+    invariant if first is some(time) {
+      any seen in 0..index {
+        tiles[seen].gong == gong and fates[seen] is :falls(fall) and time == fall + strike_delay
+      }
+    }
+
+    if tile.gong == gong and fates[index] is :falls(fall) {
+      strike = fall + strike_delay
+      first = min(strike, first else strike)
+    }
+  }
+
+  first
+}
+
+pub fn Timing.verdict(self) -> Verdict {
+  lateness = (@rings_at else return :silent) - @beat * pace.beat
+  if lateness.abs() <= perfect_margin { return :perfect }
+  if lateness.abs() <= on_beat_margin { return :on_beat }
+  if lateness < 0 { :early } else { :late }
+}
+
+pub fn Timing.has_rung(self, now: Millis) -> Bool { @rings_at is some(time) and time <= now }
+
+// A run is only as good as its worst gong.
+pub fn stars(all: [Timing]) -> Int { all.map(timing => timing.verdict().stars).min() else 0 }
+
+pub fn in_beats(time: Millis) -> F64 { F64(time) / F64(pace.beat) }

@@ -1,0 +1,30 @@
+import ./desert { Gong }
+import ./samples { at, draw, level_desert }
+
+fn second_beat(rings_at: Millis?) -> Timing { Timing { beat: 2, rings_at } }
+
+test "a tenth of a beat is perfect, and a quarter is on the beat" {
+  times = [1049, 1050, 1139, 1140, 1260, 1261, 1350, 1351]
+  expect times.map(time => second_beat(time).verdict())
+    == [:early, :on_beat, :on_beat, :perfect, :perfect, :on_beat, :on_beat, :late]
+}
+
+test "the worst gong sets the stars" {
+  (worst, expected) = each(
+    (second_beat(none), 0),
+    (second_beat(9), 1),
+    (second_beat(1300), 2),
+    (second_beat(1200), 3),
+  )
+  expect stars([second_beat(1200), worst, second_beat(1200)]) == expected
+}
+
+test "sixteen level tiles ring a gong on the second beat, and a later line changes nothing" {
+  gongs: List<Gong> = [Gong { spot: at(400, 300), beat: 2 }, Gong { spot: at(800, 99), beat: 5 }]
+  var layout = Layout(level_desert(gongs: gongs))
+  draw(edit layout, 0, [at(400, 300)])
+  draw(edit layout, 2, [at(260, 340), at(320, 340), at(400, 300)])
+  run = wave.topple(layout.tiles)
+  expect layout.tiles.count(tile => tile.gong == 0) == 2 and run.falls.size == layout.tiles.size
+  expect timings(layout, run) == [second_beat(1200), Timing { beat: 5, rings_at: none }]
+}
