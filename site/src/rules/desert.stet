@@ -1,6 +1,7 @@
 // All that a player is given: the sand, what stands on it, and a box of tiles.
 import ./dunes { Dunes }
-import ./spot { Heading, Spot }
+import ./pace { Delay }
+import ./spot { Heading, Spot, rounded }
 
 pub const width = 1000
 pub const height = 640
@@ -33,6 +34,10 @@ pub fn Desert.has_sand_at(self, spot: Spot) -> Bool {
   is_inside(spot, edge_margin)
     and not @rocks.any(rock => spot.is_within(rock.radius + solid_margin, rock.spot))
     and not @gongs.any(gong => spot.is_within(gong_radius + solid_margin, gong.spot))
+}
+
+pub fn Desert.delay(self, from: Spot, to: Spot) -> Delay {
+  pace.delay(rounded(from.distance_to(to)), @dunes.rise(from, to))
 }
 
 // The gong that a tile would land on, if it stood here and fell this way.

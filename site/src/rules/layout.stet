@@ -1,7 +1,6 @@
 // The tiles that a player has set up, and those that are still in the box.
 import ./desert { Desert }
-import ./pace
-import ./spot { Gap, Spot, rounded }
+import ./spot { Gap, Spot }
 import ./tile { Tile, are_linked }
 
 // No tile stands this close to another, or further than `longest_gap` from its pusher.
@@ -104,7 +103,7 @@ fn Layout.tile_after(self, pusher: Int, spot: Spot) -> Tile {
     line: if @is_end(pusher) { @tiles[pusher].line } else { @line_count() },
     pusher,
     pushed_from: from,
-    delay: pace.delay(rounded(from.distance_to(spot)), @desert.dunes.rise(from, spot)),
+    delay: @desert.delay(from, spot),
     gong: @desert.gong_struck_from(spot, heading),
   }
 }
