@@ -19,7 +19,7 @@ pub data Dunes {
 
 pub fn random_dunes(edit rng: Rng) -> Dunes {
   Dunes {
-    height: 38.0 + 8.0 * rng.float(),
+    height: 42.0 + 8.0 * rng.float(),
     wavelength: 220.0 + 70.0 * rng.float(),
     wind_radians: -0.2 + 1.2 * rng.float(),
     winding: tau * rng.float(),
@@ -29,12 +29,29 @@ pub fn random_dunes(edit rng: Rng) -> Dunes {
 }
 
 pub fn Dunes.height_at(self, x: F64, y: F64) -> F64 {
+  (downwind, across) = @facing_wind(x, y)
+  share = 0.62 + 0.38 * (across / 105.0 + downwind / 140.0 + @swell).sin()
+  @height * share * ridge(@wavelengths_to(downwind, across))
+}
+
+// This is positive between a crest and the trough behind it. Unlike the slope, it changes smoothly
+// at a crest, so it can be outlined cleanly.
+pub fn Dunes.shelter_at(self, x: F64, y: F64) -> F64 {
+  (downwind, across) = @facing_wind(x, y)
+  half_lee = (1.0 - crest) / 2.0
+  (tau * (@wavelengths_to(downwind, across) + half_lee)).cos() - (tau * half_lee).cos()
+}
+
+// How far a point is along the wind, and across it.
+fn Dunes.facing_wind(self, x: F64, y: F64) -> (F64, F64) {
   (sine, cosine) = (@wind_radians.sin(), @wind_radians.cos())
-  (downwind, across) = (x * cosine + y * sine, y * cosine - x * sine)
-  drift = 62.0 * (across / 125.0 + downwind / 330.0 + @winding).sin()
-    + 17.0 * (across / 53.0 - downwind / 170.0 + @wobble).sin()
-  share = 0.7 + 0.3 * (across / 105.0 + downwind / 140.0 + @swell).sin()
-  @height * share * ridge((downwind + drift) / @wavelength)
+  (x * cosine + y * sine, y * cosine - x * sine)
+}
+
+fn Dunes.wavelengths_to(self, downwind: F64, across: F64) -> F64 {
+  drift = 62.0 * (across / 110.0 + downwind / 330.0 + @winding).sin()
+    + 21.0 * (across / 47.0 - downwind / 170.0 + @wobble).sin()
+  (downwind + drift) / @wavelength
 }
 
 // The cross section of a dune, from 0 to 1. It climbs gently from the windward side to a sharp
