@@ -1,8 +1,5 @@
-import ./rules/puzzle
-import ./views/scenery { Scenery }
+import ./views/board { Board }
 
 view Page() {
-  <main class="dark">
-    <Scenery desert={puzzle.generate(1).desert}/>
-  </main>
+  <main class="dark"><Board/></main>
 }
