@@ -1,5 +1,10 @@
 import ./views/board { Board }
+import ./views/tools { Tools }
 
 view Page() {
-  <main class="dark"><Board/></main>
+  <main class="dark">
+    <header><h1>"Dominoes " <em>"Across the"</em> " Dunes"</h1></header>
+    <div class="stage"><Board/></div>
+    <aside><Tools/></aside>
+  </main>
 }

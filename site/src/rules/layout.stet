@@ -38,6 +38,11 @@ pub fn Layout.newest(self) -> Int { @tiles.size - 1 }
 
 pub fn Layout.is_end(self, index: Int) -> Bool { not @tiles.any(tile => tile.pusher == index) }
 
+// Whether this tile ends a line that hasn't come to a gong yet.
+pub fn Layout.is_loose_end(self, index: Int) -> Bool {
+  @tiles[index].gong is none and @is_end(index)
+}
+
 // Takes a tile from the box and stands it at `spot`, where `pusher` will knock it over. It returns
 // false if the box is empty or the tile won't fit.
 pub fn Layout.stand(edit self, pusher: Int, spot: Spot) -> Bool {

@@ -2,7 +2,8 @@
 import ./desert { gong_radius }
 import ./layout { Layout }
 import ./pace { is_sharp, spacing }
-import ./spot { Heading, Spot, turn }
+import ./spot { Heading, Spot, rounded, turn }
+import ./tile { indexes }
 
 // The line trails this far behind the pointer, which smooths out a shaky hand.
 const leash = 28
@@ -20,6 +21,22 @@ const gaps = [spacing, 21, 15, 24, 12]
 // than this, so closing one isn't mistaken for that.
 const retreat_reach = 16
 const longest_retreat = 6
+
+const pick_reach = 28
+
+// The tile that a press is meant for.
+pub fn pick(layout: Layout, pointer: Spot) -> Int? {
+  indexes(layout.tiles)
+    .filter(index => pointer.is_within(pick_reach, layout.tiles[index].spot))
+    .min_by(index => miss(layout, index, pointer))
+}
+
+// How far the pointer is from a tile. The end of a line counts as a little nearer, since someone
+// who only just missed it would otherwise fork the line, or shorten it.
+fn miss(layout: Layout, index: Int, pointer: Spot) -> Int {
+  distance = rounded(pointer.distance_to(layout.tiles[index].spot))
+  if layout.is_end(index) { distance - 8 } else { distance }
+}
 
 // `tip` is the tile that the next one will follow.
 pub data Stroke { tip: Int, laid: Int = 0 }
@@ -67,15 +84,14 @@ pub fn Stroke.step(edit self, edit layout: Layout, heading: Heading) -> Bool {
 
 // This stops at a fork, so that backing up never takes another line with it.
 fn Stroke.retreat(edit self, edit layout: Layout, pointer: Spot) -> Bool {
-  var nearest = pointer.squared_distance_to(layout.tiles[@tip].spot)
+  var nearest = min(miss(layout, @tip, pointer), retreat_reach)
   var first_lifted: Int? = none, index = @tip
   for _ in 0..longest_retreat {
     pusher = layout.tiles[index].pusher else break
     followers = layout.tiles.count(tile => tile.pusher == index)
     if followers > (if index == @tip { 0 } else { 1 }) { break }
-    behind = layout.tiles[pusher].spot
-    if pointer.is_within(retreat_reach, behind) and pointer.squared_distance_to(behind) < nearest {
-      nearest = pointer.squared_distance_to(behind)
+    if miss(layout, pusher, pointer) < nearest {
+      nearest = miss(layout, pusher, pointer)
       first_lifted = index
     }
 

@@ -4,7 +4,7 @@ import ./tile { is_after_sharp_bend }
 import ./wave
 
 fn sharp_bends(layout: Layout) -> Int {
-  List.filled_by(layout.tiles.size, i => i).count(i => is_after_sharp_bend(layout.tiles, i))
+  indexes(layout.tiles).count(i => is_after_sharp_bend(layout.tiles, i))
 }
 
 // Eleven tiles, from x = 100 to x = 280.
@@ -16,6 +16,12 @@ fn straight() -> Layout {
 
 test "tiles stand evenly behind the pointer" {
   expect straight().tiles.map(tile => tile.spot) == List.filled_by(11, i => at(100 + 18 * i, 300))
+}
+
+test "a press picks the nearest tile, but favors the end of a line" {
+  expect pick(straight(), at(197, 305)) == 5
+  expect pick(straight(), at(269, 305)) == 10 and pick(straight(), at(262, 300)) == 9
+  expect pick(straight(), at(190, 329)) is none
 }
 
 test "a square corner makes a sharp bend" {

@@ -20,6 +20,8 @@ pub data Tile {
 
 pub fn Tile.gap(self) -> Gap { Gap { from: @pushed_from, to: @spot } }
 
+pub fn indexes(tiles: [Tile]) -> List<Int> { List.filled_by(tiles.size, index => index) }
+
 // Whether the tile is turned too far for the one before it to knock it over.
 pub fn is_after_sharp_bend(tiles: [Tile], index: Int) -> Bool {
   pusher = tiles[index].pusher else return false

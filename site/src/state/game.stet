@@ -1,6 +1,85 @@
 // The desert that's being played, and the tiles that have been set up in it.
+import extra/undo
+
 import ../rules/layout { Layout }
 import ../rules/puzzle { generate }
+import ../rules/spot { Spot }
+import ../rules/stroke { Stroke, pick }
 
-pub var layout = Layout(generate(1).desert)
+pub type Tool = draw | lift
+
+// `tip` is the tile that was last laid or chosen, which a press on bare sand goes on from.
+data Draft { layout: Layout, tip: Int = 0 }
+data Drag { stroke: Stroke, before: Draft }
+
+var draft = Draft { layout: Layout(generate(1).desert) }
+var history = undo.History<Draft>.new(max_steps: 200)
+var drag: Drag? = none
+pub var tool = Tool.draw
+
+pub live layout = @draft.layout
+pub live tip = @draft.tip
 pub live desert = @layout.desert
+pub live is_bare = @layout.tiles.size == 1
+pub live is_dragging = @drag is not none
+pub live can_undo = @history.can_undo()
+pub live can_redo = @history.can_redo()
+
+pub fn choose(chosen: Tool) { @tool = chosen }
+
+pub fn press(spot: Spot) {
+  picked = pick(@layout, spot)
+  match @tool {
+    :lift => if picked is some(index) { lift(index) }
+    :draw => if picked is not none or @layout.is_loose_end(@tip) {
+      begin_drag(picked else @tip, spot)
+    }
+  }
+}
+
+fn begin_drag(from: Int, spot: Spot) {
+  @drag = Drag { stroke: Stroke { tip: from }, before: @draft }
+  drag_to(spot)
+}
+
+pub fn drag_to(spot: Spot) {
+  if edit @drag is some(held) {
+    held.stroke.follow(edit @draft.layout, spot)
+    @draft.tip = held.stroke.tip
+  }
+}
+
+pub fn finish_drag() {
+  held = @drag.take() else return
+  keep_change(held.before)
+}
+
+pub fn cancel_drag() {
+  held = @drag.take() else return
+  @draft = held.before
+}
+
+fn lift(index: Int) {
+  finish_drag()
+  before = copy @draft
+  @draft.tip = @layout.tiles[index].pusher else 0
+  @draft.layout.lift(index)
+  if @is_bare { @tool = :draw }
+  keep_change(before)
+}
+
+pub fn clear() { lift(0) }
+
+fn keep_change(before: Draft) {
+  if before.layout != @layout { @history.record(before) }
+}
+
+pub fn go_back() {
+  finish_drag()
+  @history.undo(edit @draft)
+}
+
+pub fn go_forward() {
+  finish_drag()
+  @history.redo(edit @draft)
+}

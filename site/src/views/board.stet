@@ -1,14 +1,39 @@
 // The desert, and all that stands on it.
 import ../rules/desert { height, width }
+import ../rules/spot { Spot, rounded }
+import ../rules/tile { indexes }
 import ../state/game
 import ./domino { Domino, Shadow }
 import ./gong { HangingGong }
 import ./scenery { Scenery }
 
+fn spot_under(event: PointerEvent) -> Spot {
+  scale = F64(width) / event.width
+  Spot { x: rounded(event.x * scale), y: rounded(event.y * scale) }
+}
+
 pub view Board() {
+  // Only the pointer that began a drag steers it, so a second finger does no harm.
+  var pointer_id = 0
+
+  fn press(event: PointerEvent) {
+    if event.button != 0 or game.is_dragging { return }
+    @pointer_id = event.id
+    game.press(spot_under(event))
+  }
+
   <div class="board">
     <Scenery desert={game.desert}/>
-    <svg class="pieces" viewBox="0 0 {width} {height}" role="application" aria-label="The desert">
+    <svg
+      class="pieces"
+      viewBox="0 0 {width} {height}"
+      role="application"
+      aria-label="The desert"
+      on.pointerdown={press(event)}
+      on.pointermove={if event.id == @pointer_id { game.drag_to(spot_under(event)) }}
+      on.pointerup={if event.id == @pointer_id { game.finish_drag() }}
+      on.pointercancel={if event.id == @pointer_id { game.cancel_drag() }}
+    >
       <Dominoes/>
       for gong in game.desert.gongs key gong.beat { <HangingGong gong={gong}/> }
     </svg>
@@ -17,7 +42,7 @@ pub view Board() {
 
 view Dominoes() {
   live tiles = game.layout.tiles
-  live back_to_front = List.filled_by(@tiles.size, i => i).sorted_by(i => @tiles[i].spot.y)
+  live back_to_front = indexes(@tiles).sorted_by(i => @tiles[i].spot.y)
 
   <g class="shadows">
     for index, tile in @tiles key index { <Shadow tile={tile} tilt={0.0}/> }
