@@ -73,4 +73,9 @@ pub fn Timing.has_rung(self, now: Millis) -> Bool { @rings_at is some(time) and 
 // A run is only as good as its worst gong.
 pub fn stars(all: [Timing]) -> Int { all.map(timing => timing.verdict().stars).min() else 0 }
 
+// A run lasts until a beat after its last fall, which gives the last gong time to be heard.
+pub fn duration(run: Run) -> Millis {
+  (run.fates.filter_map(fate => fate.fall_time()).max() else 0) + pace.beat
+}
+
 pub fn in_beats(time: Millis) -> F64 { F64(time) / F64(pace.beat) }

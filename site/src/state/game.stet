@@ -4,7 +4,10 @@ import extra/undo
 import ../rules/layout { Layout }
 import ../rules/puzzle { generate }
 import ../rules/spot { Spot }
+import ../rules/score
 import ../rules/stroke { Stroke, pick }
+import ../rules/wave
+import ./playback
 
 pub type Tool = draw | lift
 
@@ -20,6 +23,9 @@ pub var tool = Tool.draw
 pub live layout = @draft.layout
 pub live tip = @draft.tip
 pub live desert = @layout.desert
+pub live run = wave.topple(@layout.tiles)
+pub live timings = score.timings(@layout, @run)
+pub live duration = score.duration(@run)
 pub live is_bare = @layout.tiles.size == 1
 pub live is_dragging = @drag is not none
 pub live can_undo = @history.can_undo()
@@ -27,8 +33,18 @@ pub live can_redo = @history.can_redo()
 
 pub fn choose(chosen: Tool) { @tool = chosen }
 
+pub fn push_or_stop() {
+  finish_drag()
+  if playback.is_playing { playback.stand_up() } else { playback.play(@duration) }
+}
+
 pub fn press(spot: Spot) {
   picked = pick(@layout, spot)
+
+  // After a push, a press on bare sand only stands the tiles up again.
+  was_pushed = playback.is_pushed
+  prepare_to_edit()
+  if was_pushed and picked is none { return }
   match @tool {
     :lift => if picked is some(index) { lift(index) }
     :draw => if picked is not none or @layout.is_loose_end(@tip) {
@@ -59,8 +75,13 @@ pub fn cancel_drag() {
   @draft = held.before
 }
 
-fn lift(index: Int) {
+fn prepare_to_edit() {
   finish_drag()
+  playback.stand_up()
+}
+
+fn lift(index: Int) {
+  prepare_to_edit()
   before = copy @draft
   @draft.tip = @layout.tiles[index].pusher else 0
   @draft.layout.lift(index)
@@ -75,11 +96,11 @@ fn keep_change(before: Draft) {
 }
 
 pub fn go_back() {
-  finish_drag()
+  prepare_to_edit()
   @history.undo(edit @draft)
 }
 
 pub fn go_forward() {
-  finish_drag()
+  prepare_to_edit()
   @history.redo(edit @draft)
 }

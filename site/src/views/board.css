@@ -9,5 +9,3 @@
   touch-action: none;
   cursor: crosshair;
 }
-
-.shadows { fill: #5b2a45; stroke: #5b2a45; stroke-width: 2; stroke-linejoin: round; opacity: 0.3; }

@@ -1,9 +1,8 @@
 // The desert, and all that stands on it.
 import ../rules/desert { height, width }
 import ../rules/spot { Spot, rounded }
-import ../rules/tile { indexes }
 import ../state/game
-import ./domino { Domino, Shadow }
+import ./domino { Dominoes }
 import ./gong { HangingGong }
 import ./scenery { Scenery }
 
@@ -35,17 +34,9 @@ pub view Board() {
       on.pointercancel={if event.id == @pointer_id { game.cancel_drag() }}
     >
       <Dominoes/>
-      for gong in game.desert.gongs key gong.beat { <HangingGong gong={gong}/> }
+      for i, gong in game.desert.gongs key gong.beat {
+        <HangingGong gong={gong} timing={game.timings[i]}/>
+      }
     </svg>
   </div>
-}
-
-view Dominoes() {
-  live tiles = game.layout.tiles
-  live back_to_front = indexes(@tiles).sorted_by(i => @tiles[i].spot.y)
-
-  <g class="shadows">
-    for index, tile in @tiles key index { <Shadow tile={tile} tilt={0.0}/> }
-  </g>
-  for index in @back_to_front { <Domino tile={@tiles[index]} tilt={0.0}/> }
 }

@@ -1,5 +1,8 @@
-import ../drawing/solid { Solid }
-import ../rules/tile { Tile }
+import ../drawing/solid { Solid, tilt_after }
+import ../rules/tally { has_fallen }
+import ../rules/tile { Tile, indexes }
+import ../state/game
+import ../state/playback
 
 // Lines take these colors in order of age.
 const colors: List<Literal> = ["#1f4aa8", "#0b7d74", "#b3203f", "#5d2f96", "#2b2733", "#3f7a1c"]
@@ -19,12 +22,33 @@ fn pips(number: Int, top: F64) -> Text {
   cells.map(cell => "M {0.25 * F64(1 + cell % 3)} {top + 0.25 * F64(1 + cell / 3)} h 0").join(" ")
 }
 
-pub view Domino(tile: Tile, tilt: F64) {
+pub view Dominoes() {
+  live tiles = game.layout.tiles
+  live are_down = game.run.fates.map(fate => has_fallen(fate, playback.now))
+  live tilts = game.run.fates.map(fate => if fate is :falls(time) {
+    tilt_after(playback.now - time)
+  } else {
+    0.0
+  })
+
+  // A fallen tile lies on the one that it pushed, and a standing tile hides those behind it.
+  live bottom_first =
+    indexes(@tiles).sorted_by(i => if @are_down[i] { -i } else { @tiles[i].spot.y })
+
+  <g class="shadows">
+    for i, tile in @tiles key i { <Shadow tile={tile} tilt={@tilts[i]}/> }
+  </g>
+  for i in @bottom_first {
+    <Domino tile={@tiles[i]} tilt={@tilts[i]} is_down={@are_down[i]}/>
+  }
+}
+
+view Domino(tile: Tile, tilt: F64, is_down: Bool) {
   live solid = Solid { heading: tile.heading, tilt }
 
   <g
     class="domino"
-    class.fallen={tilt > 0.0}
+    class.fallen={is_down}
     transform="translate({tile.spot.x} {tile.spot.y})"
     style.color={colors[tile.line % colors.size]}
   >
@@ -41,7 +65,7 @@ pub view Domino(tile: Tile, tilt: F64) {
   </g>
 }
 
-pub view Shadow(tile: Tile, tilt: F64) {
+view Shadow(tile: Tile, tilt: F64) {
   <path
     transform="translate({tile.spot.x} {tile.spot.y})"
     d={Solid { heading: tile.heading, tilt }.shadow()}

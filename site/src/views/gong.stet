@@ -1,9 +1,17 @@
 import ../rules/desert { Gong }
+import ../rules/score { Timing }
+import ../state/playback
 
 // A bronze gong that hangs in a frame, and has its beat on its face.
-pub view HangingGong(gong: Gong) {
-  <g class="gong" transform="translate({gong.spot.x} {gong.spot.y})">
+pub view HangingGong(gong: Gong, timing: Timing) {
+  <g
+    class="gong"
+    class.rung={timing.has_rung(playback.now)}
+    transform="translate({gong.spot.x} {gong.spot.y})"
+  >
     <ellipse class="shadow" cx="14" cy="24" rx="34" ry="10"/>
+    <circle class="ripple" r="22"/>
+    <circle class="ripple" r="22"/>
     <path class="frame" d="M -27 22 V -32 M 27 22 V -32"/>
     <path class="beam" d="M -37 -39 Q 0 -31 37 -39 L 34 -31 Q 0 -26 -34 -31 Z"/>
     <g class="disc">
