@@ -1,6 +1,6 @@
 @import "stet/look";
 
-@palette { color: #f2b544; gray: warm }
+@palette { color: #f2b544; gray: cool }
 
 /* The desert glows against a night sky, whatever the device's theme. */
 :root {
@@ -13,13 +13,23 @@
   --foreground: #fbf0dc;
   --card: #281f39;
   --popover: #281f39;
+  --sidebar: #281f39;
   --muted: #281f39;
   --muted-foreground: #bfb0c9;
   --accent: #3a2e50;
+  --secondary: #342947;
   --border: #403456;
   --primary: #ffcf5e;
+  --primary-text: #ffcf5e;
   --primary-foreground: #33190a;
 
   --radius: 10px;
   --font-heading: "Iowan Old Style", "Palatino Linotype", Palatino, Georgia, serif;
 }
+
+/* A verdict has the same color wherever it shows. */
+[data-verdict] { --tone: var(--muted-foreground); }
+[data-verdict="early"] { --tone: var(--early); }
+[data-verdict="late"] { --tone: var(--late); }
+[data-verdict="on_beat"] { --tone: var(--good); }
+[data-verdict="perfect"] { --tone: var(--gold); }

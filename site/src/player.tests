@@ -1,5 +1,7 @@
 // Steps that the page tests share.
-import test_tabs { BrowserTab, css }
+import test_tabs { BrowserTab, becomes_true, css }
+
+import ./rules/puzzle
 
 pub const board = css(".pieces")
 
@@ -28,4 +30,22 @@ pub fn dominoes(tab: BrowserTab) -> Int { tab.count(css(".domino")) }
 // The tiles that the page says are fallen, standing and boxed.
 pub fn counts(tab: BrowserTab) -> List<Int> {
   tab.texts(css(".tile-box dd")).map(text => text.to_int() else panic("a count isn't a number"))
+}
+
+pub fn timings(tab: BrowserTab) -> List<Text> { tab.texts(css(".results tbody tr")) }
+
+pub fn play_to_end(tab: BrowserTab) {
+  tab.set_frame_rate(4)
+  tab.click("Push")
+  expect becomes_true(20s, () => tab.is_visible("Push again"))
+}
+
+// Draws the lines that the first desert was made around.
+pub fn draw_solution(tab: BrowserTab) {
+  solution = puzzle.generate(1).solution
+  for line in 0..solution.line_count() {
+    tiles = solution.tiles[1..].filter(tile => tile.line == line)
+    path = [tiles[0].pushed_from] + tiles.map(tile => tile.spot.moved(tile.heading, 18))
+    draw(tab, path.map(spot => (spot.x, spot.y)))
+  }
 }

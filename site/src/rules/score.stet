@@ -68,6 +68,15 @@ pub fn Timing.verdict(self) -> Verdict {
   if lateness < 0 { :early } else { :late }
 }
 
+// The beat that it rang on, to two places. That's rounded away from the one that was asked for, so
+// that a near miss never reads as a hit.
+pub fn Timing.beat_rung(self) -> Text? {
+  lateness = (try @rings_at) - @beat * pace.beat
+  missed_by = (100 * lateness.abs()).ceil_div(pace.beat)
+  hundredths = 100 * @beat + (if lateness < 0 { -missed_by } else { missed_by })
+  "{hundredths / 100}.{(hundredths % 100).zero_pad(2)}"
+}
+
 pub fn Timing.has_rung(self, now: Millis) -> Bool { @rings_at is some(time) and time <= now }
 
 // A run is only as good as its worst gong.

@@ -9,6 +9,12 @@ test "a tenth of a beat is perfect, and a quarter is on the beat" {
     == [:early, :on_beat, :on_beat, :perfect, :perfect, :on_beat, :on_beat, :late]
 }
 
+test "a near miss never reads as a hit" {
+  times = [1049, 1050, 1200, 1206, 1260, 1261]
+  expect times.filter_map(time => second_beat(time).beat_rung())
+    == ["1.74", "1.75", "2.00", "2.01", "2.10", "2.11"]
+}
+
 test "the worst gong sets the stars" {
   (worst, expected) = each(
     (second_beat(none), 0),

@@ -26,6 +26,8 @@ pub live desert = @layout.desert
 pub live run = wave.topple(@layout.tiles)
 pub live timings = score.timings(@layout, @run)
 pub live duration = score.duration(@run)
+pub live stars = score.stars(@timings)
+pub live is_over = playback.now >= @duration
 pub live is_bare = @layout.tiles.size == 1
 pub live is_dragging = @drag is not none
 pub live can_undo = @history.can_undo()

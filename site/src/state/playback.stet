@@ -22,10 +22,12 @@ pub fn play(duration: Millis) {
   @stops_at = duration
 }
 
-pub fn stand_up() {
-  @now = before_push
+pub fn seek(time: Millis) {
+  @now = time
   @stops_at = none
 }
+
+pub fn stand_up() { seek(before_push) }
 
 task tick {
   run while @is_playing

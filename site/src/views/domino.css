@@ -1,4 +1,5 @@
 .face { fill: currentColor; stroke: color-mix(in srgb, currentColor 50%, black); stroke-width: 0.05; }
+.fallen .face { stroke: #fff8e8; }
 .side { fill: color-mix(in srgb, currentColor 55%, black); }
 .top { fill: #fff8e8; stroke: currentColor; stroke-width: 0.6; }
 .divider { stroke: #fff8e8; stroke-width: 0.05; }

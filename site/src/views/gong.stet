@@ -1,6 +1,7 @@
 import ../rules/desert { Gong }
 import ../rules/score { Timing }
 import ../state/playback
+import ./tag { Tag }
 
 // A bronze gong that hangs in a frame, and has its beat on its face.
 pub view HangingGong(gong: Gong, timing: Timing) {
@@ -22,4 +23,12 @@ pub view HangingGong(gong: Gong, timing: Timing) {
       <text y="8">"{gong.beat}"</text>
     </g>
   </g>
+  if timing.has_rung(playback.now) and timing.beat_rung() is some(beat) {
+    <Tag
+      spot={gong.spot}
+      below={42}
+      text="{beat} · {timing.verdict().label}"
+      verdict={timing.verdict()}
+    />
+  }
 }

@@ -1,0 +1,67 @@
+// Each gong's timing, which fills in as the run goes, and the stars at its end.
+import fields
+import icons { Icon }
+import extra/data_table
+
+import ../rules/score { Timing, Verdict }
+import ../state/game
+import ../state/playback
+
+data GongRow { beat: Int, rang_on: Text = "–", verdict: Text = "–", tone: Text = "" }
+GongRow is fields.Fields
+
+fn row_for(timing: Timing) -> GongRow {
+  if not timing.has_rung(playback.now) and not game.is_over { return GongRow { beat: timing.beat } }
+  verdict = timing.verdict()
+  GongRow {
+    beat: timing.beat,
+    rang_on: timing.beat_rung() else "–",
+    verdict: verdict.label,
+    tone: verdict.name,
+  }
+}
+
+table summary(stars: Int) -> Str {
+  0    => "Some gongs stayed silent"
+  1    => "They all rang"
+  2    => "All on the beat!"
+  else => "Perfect time!"
+}
+
+pub view Results() {
+  live columns = [
+    data_table.column("beat", "Gong", sortable: false),
+    data_table.column("rang_on", "Rang on", sortable: false, numeric: true),
+    data_table.column("verdict", "Timing", sortable: false),
+  ]
+  live rows = game.timings.map(timing => row_for(timing))
+  live gongs = data_table.table(@rows, row => "{row.beat}", @columns)
+
+  <section class="results">
+    <data_table.Table table={@gongs} label="When each gong rang" cards={false}>
+      view cell(row, field) {
+        match field {
+          "beat" => <span class="coin">"{row.beat}"</span>
+          "rang_on" => "{row.rang_on}"
+          else => <span class="verdict" data-verdict={row.tone}>{row.verdict}</span>
+        }
+      }
+    </data_table.Table>
+    <div class="outcome" role="status">
+      if game.is_over {
+        <Stars count={game.stars}/>
+        <strong>{summary(game.stars)}</strong>
+      } else {
+        <span class="muted">"Ring each gong on its beat."</span>
+      }
+    </div>
+  </section>
+}
+
+pub view Stars(count: Int) {
+  <span class="stars" role="img" aria-label="{count} of 3 stars">
+    for star in 1..=3 {
+      <span class.earned={star <= count}><Icon name={icons.star}/></span>
+    }
+  </span>
+}

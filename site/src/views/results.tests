@@ -1,0 +1,44 @@
+import test_tabs { css, open_tab, role, wait }
+
+import ../player { counts, draw, draw_solution, gong_4, play_to_end, start, timings }
+
+with test_tabs
+
+// Adding up the 22 slopes of this line outside the program gives 1,771 ms, or 2.952 beats.
+test "a straight line rings its gong early, and leaves the others silent" {
+  tab = open_tab("/")
+  draw(tab, [start, gong_4])
+  expect timings(tab) == ["4 – –", "6 – –", "9 – –"]
+  tab.click("Push")
+  wait(2s)
+  expect timings(tab) == ["4 2.95 Early", "6 – –", "9 – –"]
+  wait(1s)
+  expect timings(tab) == ["4 2.95 Early", "6 – Silent", "9 – Silent"]
+  expect tab.is_visible("2.95 · Early") and tab.is_visible("Some gongs stayed silent")
+
+  // The timeline is ten beats long.
+  expect tab.attribute(css(".strike circle"), "cx") == "29.52%"
+}
+
+test "a solution earns three stars, which go when it's changed" {
+  set_time_limit(120s)
+  tab = open_tab("/")
+  draw_solution(tab)
+  play_to_end(tab)
+  expect tab.texts(css(".verdict")) == ["Perfect", "Perfect", "Perfect"]
+  expect tab.name_of(css(".outcome .stars")) == "3 of 3 stars" and tab.is_visible("Perfect time!")
+  tab.click("Undo")
+  expect timings(tab) == ["4 – –", "6 – –", "9 – –"] and not tab.is_visible("Perfect time!")
+}
+
+test "the timeline winds a run back and forth" {
+  tab = open_tab("/")
+  draw(tab, [start, gong_4])
+  expect tab.is_disabled("Moment of the run")
+  tab.click("Push")
+  tab.type("Moment of the run", "2000")
+  expect counts(tab) == [23, 0, 157] and tab.count(css(".rung")) == 1
+  tab.type("Moment of the run", "0")
+  wait(1s)
+  expect counts(tab) == [1, 22, 157] and tab.count(css(".rung")) == 0
+}
