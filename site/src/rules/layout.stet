@@ -43,6 +43,8 @@ pub fn Layout.is_loose_end(self, index: Int) -> Bool {
   @tiles[index].gong is none and @is_end(index)
 }
 
+pub fn Layout.has_line_to(self, gong: Int) -> Bool { @tiles.any(tile => tile.gong == gong) }
+
 // Takes a tile from the box and stands it at `spot`, where `pusher` will knock it over. It returns
 // false if the box is empty or the tile won't fit.
 pub fn Layout.stand(edit self, pusher: Int, spot: Spot) -> Bool {

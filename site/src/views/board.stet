@@ -4,6 +4,7 @@ import ../rules/spot { Spot, rounded }
 import ../state/game
 import ./domino { Dominoes }
 import ./gong { HangingGong }
+import ./guides { GroundMarks, Guides }
 import ./scenery { Scenery }
 
 fn spot_under(event: PointerEvent) -> Spot {
@@ -33,10 +34,12 @@ pub view Board() {
       on.pointerup={if event.id == @pointer_id { game.finish_drag() }}
       on.pointercancel={if event.id == @pointer_id { game.cancel_drag() }}
     >
+      <GroundMarks/>
       <Dominoes/>
       for i, gong in game.desert.gongs key gong.beat {
         <HangingGong gong={gong} timing={game.timings[i]}/>
       }
+      <Guides/>
     </svg>
   </div>
 }

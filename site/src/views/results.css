@@ -1,6 +1,6 @@
-.results { --background: var(--card); padding: 4px 14px 0; border-radius: 14px; background: var(--card); }
+.results { padding: 4px 14px 0; border-radius: 14px; background: var(--card); }
 .results :global(table) { table-layout: fixed; }
-.results :global(:is(th, td)) { width: 33%; padding: 5px 0; text-align: start; }
+.results :global(:is(th, td)) { width: 33%; padding: 5px 0; background: var(--card); text-align: start; }
 .verdict { color: var(--tone); font-weight: 600; }
 
 .coin {

@@ -1,0 +1,45 @@
+// What a player is told about their lines while they draw.
+import ./layout { Layout }
+import ./pace
+import ./score { Timing }
+import ./spot { Spot }
+import ./stroke { Stroke }
+import ./tile { Tile }
+import ./wave { Run }
+
+// Along each line, the first tile to fall on or after a beat is marked with it.
+pub data BeatMark { key tile: Int, beat: Int }
+
+pub fn beat_marks(tiles: [Tile], run: Run) -> List<BeatMark> {
+  run.falls.filter_map(index => {
+    beat_before = (try run.fates[try tiles[index].pusher].fall_time()) / pace.beat
+    beat = (try run.fates[index].fall_time()) / pace.beat
+    if beat > beat_before { some(BeatMark { tile: index, beat }) } else { none }
+  })
+}
+
+pub data Forecast { gong: Spot, path: List<Spot>, timing: Timing }
+
+// What would happen if the line that ends at `tip` went straight on to each gong that has no line
+// yet, leaving out those that it wouldn't ring. Once it's at a gong, there's just that one's.
+pub fn forecasts(layout: Layout, tip: Int) -> List<Forecast> {
+  if not layout.is_end(tip) { return [] }
+  List
+    .filled_by(layout.desert.gongs.size, gong => gong)
+    .filter(gong => layout.tiles[tip].gong == gong or not layout.has_line_to(gong))
+    .filter_map(gong => forecast(layout, tip, gong))
+}
+
+fn forecast(layout: Layout, tip: Int, gong: Int) -> Forecast? {
+  spot = layout.desert.gongs[gong].spot
+  var trial = copy layout, stroke = Stroke { tip }
+  stroke.advance(edit trial, spot)
+  if trial.tiles[stroke.tip].gong != gong { return none }
+  run = wave.topple(trial.tiles)
+  if run.fates[stroke.tip] is not :falls(_) { return none }
+  Forecast {
+    gong: spot,
+    path: trial.tiles[layout.tiles.size..].map(tile => tile.spot),
+    timing: score.timings(trial, run)[gong],
+  }
+}

@@ -1,0 +1,75 @@
+// The marks on the sand that help someone to plan a run.
+import ../rules/spot { Spot }
+import ../rules/survey
+import ../rules/tile { Tile, is_after_sharp_bend }
+import ../state/game
+import ../state/playback
+import ./tag { Tag }
+
+// These go under the tiles.
+pub view GroundMarks() {
+  live tip = game.layout.tiles[game.tip].spot
+
+  for i, tile in game.layout.tiles key i {
+    if tile.rival is not none {
+      <line
+        class="crossing"
+        x1={tile.pushed_from.x}
+        y1={tile.pushed_from.y}
+        x2={tile.spot.x}
+        y2={tile.spot.y}
+      />
+    }
+  }
+  if not playback.is_pushed { <circle class="tip" cx={@tip.x} cy={@tip.y} r="15"/> }
+}
+
+pub view Guides() {
+  live tiles = game.layout.tiles
+
+  for mark in survey.beat_marks(@tiles, game.run) {
+    <g class="beat-mark" transform={placed_at(beside(@tiles[mark.tile]))}>
+      <circle r="9"/>
+      <text y="4.5">"{mark.beat}"</text>
+    </g>
+  }
+  for i, tile in @tiles key i {
+    if is_after_sharp_bend(@tiles, i) {
+      <g class="warning-sign sharp" transform={placed_at(beside(tile))}>
+        <path d="M 0 -13 L 13 10 H -13 Z"/>
+        <text y="7.5">"!"</text>
+      </g>
+    } else if game.run.fates[i] is :blocked(_) {
+      <g class="warning-sign blocked" transform={placed_at(tile.spot)}>
+        <circle r="9"/>
+        <path d="M -4 -4 L 4 4 M 4 -4 L -4 4"/>
+      </g>
+    }
+  }
+  if game.is_bare {
+    <Tag spot={game.desert.start} below={42} text="Drag from here"/>
+  } else if not playback.is_pushed {
+    <Outlook/>
+  }
+}
+
+view Outlook() {
+  live forecasts = survey.forecasts(game.layout, game.tip)
+
+  for forecast in @forecasts key forecast.timing.beat {
+    beat = forecast.timing.beat_rung() else continue
+    verdict = forecast.timing.verdict()
+    lead = if forecast.path.is_empty() { "Will ring on" } else { "→" }
+    for i, spot in forecast.path key i {
+      <circle class="forecast" cx={spot.x} cy={spot.y} r="2.2"/>
+    }
+    <Tag spot={forecast.gong} below={-56} text="{lead} {beat} · {verdict.label}" verdict={verdict}/>
+  }
+}
+
+fn placed_at(spot: Spot) -> Text { "translate({spot.x} {spot.y})" }
+
+// A spot on the tile's southern side, where its height doesn't get in the way.
+fn beside(tile: Tile) -> Spot {
+  tile.spot.moved(tile.heading + (if tile.heading.abs() < 90 { 90 } else { -90 }), 21)
+}

@@ -1,0 +1,32 @@
+import test_tabs { css, open_tab }
+
+import ../player { counts, draw, gong_4, play_to_end, start }
+
+with test_tabs
+
+test "a line is marked with its beats, and forecasts its gong" {
+  tab = open_tab("/")
+  expect tab.texts(css(".tag")) == ["Drag from here"]
+  draw(tab, [start, (128, 286)])
+  expect tab.texts(css(".tag"))[0] == "→ 2.95 · Early"
+  draw(tab, [gong_4])
+  expect tab.texts(css(".tag")) == ["Will ring on 2.95 · Early"]
+  expect tab.texts(css(".beat-mark")) == ["1", "2"]
+}
+
+test "a sharp bend gets a warning" {
+  tab = open_tab("/")
+  draw(tab, [start, (294, 291), (274, 400)])
+  expect tab.count(css(".sharp")) == 1
+}
+
+test "a wave that comes the long way to a crossing stops at its sign" {
+  tab = open_tab("/")
+  draw(tab, [start, (600, 291)])
+  draw(tab, [(130, 291), (260, 400), (330, 410), (380, 390), (410, 340), (430, 200)])
+  expect tab.count(css(".sharp")) == 0 and tab.count(css(".blocked")) == 1
+  play_to_end(tab)
+  expect counts(tab)[1] == 4
+  sign = tab.attribute(css(".blocked"), "transform") else ""
+  expect tab.count(css(".domino:not(.fallen)[transform='{sign}']")) == 1
+}
