@@ -1,4 +1,5 @@
 import ./views/board { Board }
+import ./views/coach { Coach }
 import ./views/push { PushButton }
 import ./views/results { Results }
 import ./views/tile_box { TileBox }
@@ -10,6 +11,7 @@ view Page() {
     <header><h1>"Dominoes " <em>"Across the"</em> " Dunes"</h1></header>
     <div class="stage">
       <Board/>
+      <Coach/>
       <Timeline/>
     </div>
     <aside>

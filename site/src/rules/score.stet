@@ -61,8 +61,10 @@ fn ring_time(tiles: [Tile], fates: [Fate], gong: Int) -> Millis? {
   first
 }
 
+pub fn Timing.due(self) -> Millis { @beat * pace.beat }
+
 pub fn Timing.verdict(self) -> Verdict {
-  lateness = (@rings_at else return :silent) - @beat * pace.beat
+  lateness = (@rings_at else return :silent) - @due()
   if lateness.abs() <= perfect_margin { return :perfect }
   if lateness.abs() <= on_beat_margin { return :on_beat }
   if lateness < 0 { :early } else { :late }
@@ -71,7 +73,7 @@ pub fn Timing.verdict(self) -> Verdict {
 // The beat that it rang on, to two places. That's rounded away from the one that was asked for, so
 // that a near miss never reads as a hit.
 pub fn Timing.beat_rung(self) -> Text? {
-  lateness = (try @rings_at) - @beat * pace.beat
+  lateness = (try @rings_at) - @due()
   missed_by = (100 * lateness.abs()).ceil_div(pace.beat)
   hundredths = 100 * @beat + (if lateness < 0 { -missed_by } else { missed_by })
   "{hundredths / 100}.{(hundredths % 100).zero_pad(2)}"

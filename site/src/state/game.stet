@@ -15,10 +15,12 @@ pub type Tool = draw | lift
 data Draft { layout: Layout, tip: Int = 0 }
 data Drag { stroke: Stroke, before: Draft }
 
-var draft = Draft { layout: Layout(generate(1).desert) }
+pub var puzzle = generate(1)
+var draft = Draft { layout: Layout(@puzzle.desert) }
 var history = undo.History<Draft>.new(max_steps: 200)
 var drag: Drag? = none
 pub var tool = Tool.draw
+pub var shows_mirage = false
 
 pub live layout = @draft.layout
 pub live tip = @draft.tip
@@ -34,6 +36,8 @@ pub live can_undo = @history.can_undo()
 pub live can_redo = @history.can_redo()
 
 pub fn choose(chosen: Tool) { @tool = chosen }
+
+pub fn toggle_mirage() { @shows_mirage = not @shows_mirage }
 
 pub fn push_or_stop() {
   finish_drag()

@@ -6,3 +6,4 @@ text { font-size: 13px; font-weight: 800; text-anchor: middle; }
 .beat-mark text { fill: #5e3410; }
 .warning-sign { fill: #c8102e; stroke: #fff; stroke-width: 2; stroke-linejoin: round; }
 .warning-sign text { fill: #fff; stroke: none; font-size: 16px; }
+.mirage { fill: none; stroke: #c9f4ff; stroke-width: 15; stroke-linecap: round; opacity: 0.6; }

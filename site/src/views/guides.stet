@@ -10,6 +10,9 @@ import ./tag { Tag }
 pub view GroundMarks() {
   live tip = game.layout.tiles[game.tip].spot
 
+  if game.shows_mirage {
+    <path class="mirage" d={trail(game.puzzle.solution.tiles)}/>
+  }
   for i, tile in game.layout.tiles key i {
     if tile.rival is not none {
       <line
@@ -65,6 +68,11 @@ view Outlook() {
     }
     <Tag spot={forecast.gong} below={-56} text="{lead} {beat} · {verdict.label}" verdict={verdict}/>
   }
+}
+
+fn trail(tiles: [Tile]) -> Text {
+  gaps = tiles.map(tile => tile.gap())
+  gaps.map(gap => "M {gap.from.x} {gap.from.y} L {gap.to.x} {gap.to.y}").join(" ")
 }
 
 fn placed_at(spot: Spot) -> Text { "translate({spot.x} {spot.y})" }

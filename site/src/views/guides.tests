@@ -30,3 +30,12 @@ test "a wave that comes the long way to a crossing stops at its sign" {
   sign = tab.attribute(css(".blocked"), "transform") else ""
   expect tab.count(css(".domino:not(.fallen)[transform='{sign}']")) == 1
 }
+
+test "the mirage shows a way through, without using any tiles" {
+  tab = open_tab("/")
+  tab.click("Show me a way")
+  path = tab.attribute(css(".mirage"), "d") else ""
+  expect path.starts_with("M 94 291 L") and counts(tab) == [0, 1, 179]
+  tab.click("Show me a way")
+  expect tab.count(css(".mirage")) == 0
+}

@@ -40,7 +40,7 @@ pub view Timeline() {
 }
 
 view Note(timing: Timing) {
-  live due = timing.beat * beat
+  live due = timing.due()
 
   <rect
     class="window"

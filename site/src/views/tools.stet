@@ -23,5 +23,8 @@ pub view Tools() {
         <Icon name={icons.package_open}/>"Clear"
       </button>
     </div>
+    <button aria-pressed={game.shows_mirage} on.click={game.toggle_mirage()}>
+      <Icon name={icons.lightbulb}/>"Show me a way"
+    </button>
   </section>
 }

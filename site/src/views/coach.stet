@@ -1,0 +1,56 @@
+// One sentence that says what to try next.
+import icons { Icon }
+
+import ../rules/score { Timing }
+import ../rules/tile { indexes, is_after_sharp_bend }
+import ../state/game
+import ../state/playback
+
+pub view Coach() {
+  <p class="coach" role="status"><Icon name={icons.compass}/><span>{advice()}</span></p>
+}
+
+fn advice() -> Text {
+  if game.is_bare and game.shows_mirage {
+    return "The mirage shows one way to ring every gong in time. Trace it, or find your own."
+  }
+
+  if game.is_bare {
+    return "Drag from the tile on the round stone, and lead a line toward a gong."
+  }
+
+  if playback.is_playing { return "There it goes. Count along with the drum." }
+  if game.is_over and game.stars > 0 { return review(game.timings) }
+  if game.tool == :lift {
+    return "Press a tile to put it back in the box, with all those after it."
+  }
+
+  if game.stars > 0 { return "Every gong has a line. Give it a push!" }
+  way_to_silent_gong()
+}
+
+fn way_to_silent_gong() -> Str {
+  tiles = game.layout.tiles
+  if indexes(tiles).any(index => is_after_sharp_bend(tiles, index)) {
+    "The bend at the warning sign is too sharp. Drag back along the line, and take it wider."
+  } else if game.run.fates.any(fate => fate is :blocked(_)) {
+    "Only the first wave gets through a crossing. The other stops at the red cross."
+  } else if game.layout.boxed == 0 {
+    "The box is empty. Fork later, so that your lines share more of their tiles."
+  } else if game.layout.is_loose_end(game.tip) {
+    "Each gong shows when it would ring if you went straight there. Wander until that's its beat."
+  } else {
+    "Drag from any tile to fork a new line toward another gong."
+  }
+}
+
+fn review(timings: [Timing]) -> Text {
+  worst = timings.min_by(timing => timing.verdict().stars) else panic("a desert has gongs")
+  if worst.verdict() == :perfect {
+    "Beautifully done. Drag along the beats to watch it again, or try the next desert."
+  } else if worst.has_rung(worst.due()) {
+    "Gong {worst.beat} rang early. Make its line longer, or take it over a dune."
+  } else {
+    "Gong {worst.beat} rang late. Make its line shorter, or keep it to level sand."
+  }
+}
