@@ -9,8 +9,5 @@ main {
   padding: 12px 16px;
 }
 
-header { grid-column: 1 / -1; display: flex; flex-wrap: wrap; align-items: center; gap: 4px 16px; }
-h1 { margin: 0 auto 0 0; font-size: 1.7rem; font-weight: 600; }
-h1 em { color: var(--gold); font-weight: 400; }
 .stage, aside { display: flex; flex-direction: column; gap: 10px; min-width: 0; }
 aside { gap: 14px; }

@@ -1,3 +1,5 @@
+import widgets/tooltips
+
 import ./views/board { Board }
 import ./views/coach { Coach }
 import ./views/push { PushButton }
@@ -5,10 +7,11 @@ import ./views/results { Results }
 import ./views/tile_box { TileBox }
 import ./views/timeline { Timeline }
 import ./views/tools { Tools }
+import ./views/top_bar { TopBar }
 
 view Page() {
   <main class="dark">
-    <header><h1>"Dominoes " <em>"Across the"</em> " Dunes"</h1></header>
+    <TopBar/>
     <div class="stage">
       <Board/>
       <Coach/>
@@ -20,5 +23,6 @@ view Page() {
       <TileBox/>
       <Tools/>
     </aside>
+    <tooltips.Tooltips/>
   </main>
 }

@@ -1,0 +1,4 @@
+header { grid-column: 1 / -1; display: flex; flex-wrap: wrap; align-items: center; gap: 4px 16px; }
+h1 { margin: 0 auto 0 0; font-size: 1.7rem; font-weight: 600; }
+h1 em { color: var(--gold); font-weight: 400; }
+.buttons { display: flex; align-items: center; gap: 2px; }
