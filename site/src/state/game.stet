@@ -2,21 +2,26 @@
 import extra/undo
 
 import ../rules/layout { Layout }
-import ../rules/puzzle { generate }
+import ../rules/puzzle { DesertNumber, generate }
 import ../rules/spot { Spot }
 import ../rules/score
 import ../rules/stroke { Stroke, pick }
 import ../rules/wave
+import ./address
 import ./playback
+import ./saves
 
 pub type Tool = draw | lift
 
 // `tip` is the tile that was last laid or chosen, which a press on bare sand goes on from.
-data Draft { layout: Layout, tip: Int = 0 }
+data Draft { layout: Layout, tip: Int }
 data Drag { stroke: Stroke, before: Draft }
 
-pub var puzzle = generate(1)
-var draft = Draft { layout: Layout(@puzzle.desert) }
+fn Draft.new(start: Layout) -> Draft { Draft { layout: start, tip: start.newest() } }
+
+pub var number: DesertNumber = address.number
+pub var puzzle = generate(@number)
+var draft = Draft(saves.layout_in(@number, @puzzle.desert))
 var history = undo.History<Draft>.new(max_steps: 200)
 var drag: Drag? = none
 pub var tool = Tool.draw
@@ -24,7 +29,7 @@ pub var shows_mirage = false
 
 pub live layout = @draft.layout
 pub live tip = @draft.tip
-pub live desert = @layout.desert
+pub live desert = @puzzle.desert
 pub live run = wave.topple(@layout.tiles)
 pub live timings = score.timings(@layout, @run)
 pub live duration = score.duration(@run)
@@ -34,6 +39,28 @@ pub live is_bare = @layout.tiles.size == 1
 pub live is_dragging = @drag is not none
 pub live can_undo = @history.can_undo()
 pub live can_redo = @history.can_redo()
+
+task follow_address {
+  restart on address.number
+
+  if address.number != @number { open(address.number) }
+}
+
+fn open(wanted: DesertNumber) {
+  prepare_to_edit()
+  @number = wanted
+  @puzzle = generate(wanted)
+  @draft = Draft(saves.layout_in(wanted, @puzzle.desert))
+  @history.clear()
+  @tool = :draw
+  @shows_mirage = false
+}
+
+task award_stars {
+  run while @is_over
+
+  saves.keep_stars(@number, @stars)
+}
 
 pub fn choose(chosen: Tool) { @tool = chosen }
 
@@ -98,15 +125,19 @@ fn lift(index: Int) {
 pub fn clear() { lift(0) }
 
 fn keep_change(before: Draft) {
-  if before.layout != @layout { @history.record(before) }
+  if before.layout == @layout { return }
+  @history.record(before)
+  save()
 }
+
+fn save() { saves.keep_layout(@number, @layout) }
 
 pub fn go_back() {
   prepare_to_edit()
-  @history.undo(edit @draft)
+  if @history.undo(edit @draft) { save() }
 }
 
 pub fn go_forward() {
   prepare_to_edit()
-  @history.redo(edit @draft)
+  if @history.redo(edit @draft) { save() }
 }

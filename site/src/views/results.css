@@ -15,6 +15,7 @@
 }
 
 .outcome { display: flex; align-items: center; gap: 8px; min-height: 44px; font-size: 0.9rem; }
+.onward { width: 100%; margin-bottom: 14px; border-color: var(--gold); color: var(--gold); }
 .stars, .stars span { display: inline-flex; color: #7d6f93; }
 .stars .earned { color: var(--gold); }
 .earned :global(svg) { fill: currentColor; }

@@ -3,7 +3,9 @@ import fields
 import icons { Icon }
 import extra/data_table
 
+import ../rules/puzzle { DesertNumber }
 import ../rules/score { Timing, Verdict }
+import ../state/address
 import ../state/game
 import ../state/playback
 
@@ -55,6 +57,11 @@ pub view Results() {
         <span class="muted">"Ring each gong on its beat."</span>
       }
     </div>
+    if game.is_over and game.stars >= 2 and DesertNumber.of(game.number + 1) is some(next) {
+      <button class="onward" on.click={address.go_to(next)}>
+        "On to desert {next}"<Icon name={icons.arrow_right}/>
+      </button>
+    }
   </section>
 }
 

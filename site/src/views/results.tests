@@ -20,15 +20,20 @@ test "a straight line rings its gong early, and leaves the others silent" {
   expect tab.attribute(css(".strike circle"), "cx") == "29.52%"
 }
 
-test "a solution earns three stars, which go when it's changed" {
+test "a solution earns three stars, which the desert keeps after a worse run" {
   set_time_limit(120s)
   tab = open_tab("/")
   draw_solution(tab)
   play_to_end(tab)
   expect tab.texts(css(".verdict")) == ["Perfect", "Perfect", "Perfect"]
   expect tab.name_of(css(".outcome .stars")) == "3 of 3 stars" and tab.is_visible("Perfect time!")
+  expect tab.is_visible("On to desert 2")
   tab.click("Undo")
-  expect timings(tab) == ["4 – –", "6 – –", "9 – –"] and not tab.is_visible("Perfect time!")
+  expect timings(tab) == ["4 – –", "6 – –", "9 – –"] and not tab.is_visible("On to desert 2")
+  play_to_end(tab)
+  expect tab.name_of(css(".outcome .stars")) == "0 of 3 stars"
+  tab.reload()
+  expect tab.name_of(css(".picker .stars")) == "3 of 3 stars"
 }
 
 test "the timeline winds a run back and forth" {

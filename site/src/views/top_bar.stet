@@ -1,10 +1,12 @@
 import icons { Icon }
 
 import ../state/speaker
+import ./desert_picker { DesertPicker }
 
 pub view TopBar() {
   <header>
     <h1>"Dominoes " <em>"Across the"</em> " Dunes"</h1>
+    <DesertPicker/>
     <div class="buttons">
       <SoundButton/>
     </div>

@@ -1,0 +1,28 @@
+import ./samples { at, draw, level_desert }
+
+test "any layout reads back exactly" (strokes: List<(u8, u8, u8)>) {
+  var layout = Layout(level_desert(tile_count: 60))
+  for (from, x, y) in strokes {
+    draw(edit layout, Int(from) % layout.tiles.size, [at(Int(x), 200 + Int(y))])
+  }
+
+  expect parse(layout.desert, write(layout)) == layout
+}
+
+test "a layout with more tiles than the box holds is refused" {
+  var layout = Layout(level_desert())
+  draw(edit layout, 0, [at(300, 300)])
+  expect parse(level_desert(tile_count: 11), write(layout)) is not none
+  expect parse(level_desert(tile_count: 10), write(layout)) is none
+}
+
+test "a tile that's cut short, has no pusher or is out of reach is refused" {
+  damaged: List<List<u8>> = [[0, 0, 42], [0, 1, 42, 24], [0, 0, 49, 24]]
+  expect parse(level_desert(), codec.base64_url([0, 0, 42, 24])) is not none
+  expect damaged.all(bytes => parse(level_desert(), codec.base64_url(bytes)) is none)
+}
+
+test "no text makes it panic" (text: Text, bytes: List<u8>) {
+  _ = parse(level_desert(), text)
+  _ = parse(level_desert(), codec.base64_url(bytes))
+}

@@ -1,0 +1,21 @@
+// The desert's number is in the page's address, so that Back and bookmarks work.
+import router
+import storage
+
+import ../rules/puzzle { DesertNumber }
+
+// An address with no number opens where the player left off.
+live last_visited = storage.slot("last desert", 1)
+var default_number: DesertNumber = DesertNumber.of(@last_visited.value) else 1
+
+pub live number = number_in_query() else @default_number
+
+fn number_in_query() -> DesertNumber? { DesertNumber.of(try (try router.query("desert")).to_int()) }
+
+pub fn go_to(wanted: DesertNumber) { router.push("?desert={wanted}") }
+
+task remember_visit {
+  restart on @number
+
+  @last_visited.set(@number)
+}

@@ -1,0 +1,30 @@
+// What the browser remembers of each desert.
+import json { Json }
+import storage
+
+import ../rules/desert { Desert }
+import ../rules/layout { Layout }
+import ../rules/notation
+
+data Progress { tiles: Text = "", stars: Int = 0 }
+Progress is Json
+
+live deserts = storage.slot("deserts", Map<Int, Progress>())
+
+pub fn layout_in(number: Int, desert: Desert) -> Layout {
+  notation.parse(desert, @deserts.value.get(number)?.tiles else "") else Layout(desert)
+}
+
+pub fn best_stars(number: Int) -> Int { @deserts.value.get(number)?.stars else 0 }
+
+pub fn keep_layout(number: Int, layout: Layout) {
+  tiles = notation.write(layout)
+  @deserts.change(all => all.get_or_insert(number, Progress {}).tiles = copy tiles)
+}
+
+pub fn keep_stars(number: Int, stars: Int) {
+  @deserts.change(all => {
+    edit progress = all.get_or_insert(number, Progress {})
+    progress.stars = max(progress.stars, stars)
+  })
+}

@@ -1,0 +1,58 @@
+import test_tabs { css, open_blank_tab, open_tab, wait }
+
+import ../player { counts, dominoes, draw, start }
+
+with test_tabs
+
+const field = "Desert number, from 1 to 999"
+
+test "each desert keeps its own tiles, through Back and a reload" {
+  tab = open_tab("/")
+  expect tab.is_disabled("Previous desert")
+  draw(tab, [start, (294, 291)])
+  tab.click("Push")
+  tab.click("Next desert")
+  wait(500ms)
+  expect tab.is_visible("Desert 2") and counts(tab)[..2] == [0, 1] and tab.is_disabled("Undo")
+  expect tab.texts(css(".gong .disc")) == puzzle.generate(2).desert.gongs.map(gong => "{gong.beat}")
+  tab.back()
+  expect tab.is_visible("Desert 1") and dominoes(tab) == 11
+  tab.reload()
+  expect tab.is_visible("Desert 1") and dominoes(tab) == 11
+}
+
+test "what's undone stays undone" {
+  tab = open_tab("/")
+  draw(tab, [start, (294, 291)])
+  tab.click("Undo")
+  tab.reload()
+  expect dominoes(tab) == 1
+}
+
+test "a desert can be chosen by its number, and the next visit opens there" {
+  tab = open_tab("/")
+  tab.click(css(".current"))
+  tab.type(field, "1000")
+  expect tab.is_disabled("Go")
+  tab.type(field, "999")
+  tab.click("Go")
+  expect tab.address() == "/?desert=999" and tab.is_disabled("Next desert")
+  expect open_tab("/").is_visible("Desert 999")
+}
+
+test "two tabs that play different deserts keep each other's tiles" {
+  (one, other) = (open_tab("/?desert=1"), open_tab("/?desert=2"))
+  first = puzzle.generate(2).desert.start
+  draw(one, [start, (294, 291)])
+  draw(other, [(first.x, first.y), (first.x + 60, first.y)])
+  one.reload()
+  other.reload()
+  expect dominoes(one) == 11 and dominoes(other) == 3
+}
+
+test "a bad address or a damaged save opens the first desert, bare" {
+  tab = open_blank_tab()
+  tab.store(:local, "deserts", each("nonsense", `{"1":{"tiles":"________"}}`))
+  tab.visit("/?desert=0")
+  expect tab.is_visible("Desert 1") and dominoes(tab) == 1
+}
