@@ -1,3 +1,4 @@
+import widgets/toasts
 import widgets/tooltips
 
 import ./views/board { Board }
@@ -23,6 +24,7 @@ view Page() {
       <TileBox/>
       <Tools/>
     </aside>
+    <toasts.ToastList/>
     <tooltips.Tooltips/>
   </main>
 }

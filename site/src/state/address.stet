@@ -1,4 +1,5 @@
 // The desert's number is in the page's address, so that Back and bookmarks work.
+import browser
 import router
 import storage
 
@@ -13,6 +14,15 @@ pub live number = number_in_query() else @default_number
 fn number_in_query() -> DesertNumber? { DesertNumber.of(try (try router.query("desert")).to_int()) }
 
 pub fn go_to(wanted: DesertNumber) { router.push("?desert={wanted}") }
+
+// A shared link has its tiles after the `#`.
+pub live shared_tiles = router.fragment()
+
+pub fn link_to(tiles: Str) -> Text {
+  "{window.origin}{window.location.pathname}?desert={@number}#{tiles}"
+}
+
+pub fn forget_shared_tiles() { router.replace("?desert={@number}") }
 
 task remember_visit {
   restart on @number

@@ -1,7 +1,9 @@
 // The desert that's being played, and the tiles that have been set up in it.
 import extra/undo
+import widgets/toasts
 
 import ../rules/layout { Layout }
+import ../rules/notation
 import ../rules/puzzle { DesertNumber, generate }
 import ../rules/spot { Spot }
 import ../rules/score
@@ -27,6 +29,9 @@ var drag: Drag? = none
 pub var tool = Tool.draw
 pub var shows_mirage = false
 
+// A layout that came in a link, which earns no stars as it stands.
+var gift: Layout? = none
+
 pub live layout = @draft.layout
 pub live tip = @draft.tip
 pub live desert = @puzzle.desert
@@ -41,9 +46,13 @@ pub live can_undo = @history.can_undo()
 pub live can_redo = @history.can_redo()
 
 task follow_address {
-  restart on address.number
+  restart on address.number, address.shared_tiles
 
   if address.number != @number { open(address.number) }
+  if address.shared_tiles != "" {
+    receive(address.shared_tiles)
+    address.forget_shared_tiles()
+  }
 }
 
 fn open(wanted: DesertNumber) {
@@ -56,10 +65,31 @@ fn open(wanted: DesertNumber) {
   @shows_mirage = false
 }
 
+// The player's own tiles stay saved until they change this layout.
+fn receive(tiles: Str) {
+  shared = notation.parse(@desert, tiles) else {
+    toasts.show(
+      "The tiles in that link couldn't be read. It may have been cut short.",
+      kind: :warning,
+    )
+    return
+  }
+
+  if shared == @layout { return }
+  prepare_to_edit()
+  @history.record(@draft)
+  @draft = Draft(shared)
+  @gift = shared
+  toasts.show(
+    "Someone set this run up for you. Push it, or Undo to get your own tiles back.",
+    duration: 10s,
+  )
+}
+
 task award_stars {
   run while @is_over
 
-  saves.keep_stars(@number, @stars)
+  if @gift != @layout { saves.keep_stars(@number, @stars) }
 }
 
 pub fn choose(chosen: Tool) { @tool = chosen }

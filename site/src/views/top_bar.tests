@@ -1,4 +1,7 @@
-import test_tabs { open_tab }
+import test_tabs { css, open_tab }
+
+import ../player { dominoes, draw, gong_4, play_to_end, start, timings }
+import ../rules/puzzle
 
 with test_tabs
 
@@ -7,4 +10,29 @@ test "the sound stays off after a reload" {
   tab.click("Turn sound off")
   tab.reload()
   expect tab.is_visible("Turn sound on")
+}
+
+test "a friend who opens a link gets the same run" {
+  tab = open_tab("/")
+  draw(tab, [start, gong_4])
+  tab.click("Copy a link to this run")
+  (_, some(query)) = (tab.copied() else "").cut('?') else panic("no link was copied")
+  friend = open_tab("/?{query}", browser: "friend")
+  play_to_end(friend)
+  expect timings(friend)[0] == "4 2.95 Early"
+}
+
+test "a shared solution earns no stars, and doesn't replace the player's own tiles" {
+  tab = open_tab("/")
+  draw(tab, [start, (294, 291)])
+  tab.visit("/?desert=1#{notation.write(puzzle.generate(1).solution)}")
+  play_to_end(tab)
+  expect tab.is_visible("Perfect time!") and tab.name_of(css(".picker .stars")) == "0 of 3 stars"
+  if each(true, false) { tab.click("Undo") } else { tab.reload() }
+  expect dominoes(tab) == 11
+}
+
+test "a damaged link says so" {
+  tab = open_tab("/?desert=1#AAAq")
+  expect tab.has_text(css(".toast"), "couldn't be read") and dominoes(tab) == 1
 }
