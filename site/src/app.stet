@@ -1,6 +1,7 @@
 import widgets/toasts
 import widgets/tooltips
 
+import ./state/keys
 import ./views/board { Board }
 import ./views/coach { Coach }
 import ./views/push { PushButton }
@@ -11,7 +12,7 @@ import ./views/tools { Tools }
 import ./views/top_bar { TopBar }
 
 view Page() {
-  <main class="dark">
+  <main class="dark" on.keydown={keys.press(event)}>
     <TopBar/>
     <div class="stage">
       <Board/>

@@ -143,7 +143,22 @@ fn prepare_to_edit() {
   playback.stand_up()
 }
 
-fn lift(index: Int) {
+// Stands one more tile, turned this far from the one at the tip.
+pub fn steer(degrees: Int) {
+  prepare_to_edit()
+  before = copy @draft
+  heading = @layout.tiles[@tip].heading + degrees
+  var stroke = Stroke { tip: @tip }
+  if stroke.step(edit @draft.layout, heading) { @draft.tip = stroke.tip }
+  keep_change(before)
+}
+
+pub fn move_tip(steps: Int) {
+  prepare_to_edit()
+  @draft.tip = (@tip + steps).floor_mod(@layout.tiles.size)
+}
+
+pub fn lift(index: Int) {
   prepare_to_edit()
   before = copy @draft
   @draft.tip = @layout.tiles[index].pusher else 0

@@ -34,6 +34,7 @@ pub view Timeline() {
       step="25"
       disabled={not playback.is_pushed}
       value={@shown}
+      on.keydown={if event.key.starts_with("Arrow") { event.stop_propagation() }}
       on.input={playback.seek(value)}
     />
   </div>

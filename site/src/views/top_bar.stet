@@ -6,6 +6,7 @@ import ../state/address
 import ../state/game
 import ../state/speaker
 import ./desert_picker { DesertPicker }
+import ./help { Help }
 
 action share() {
   skip if running
@@ -18,27 +19,31 @@ action share() {
 }
 
 pub view TopBar() {
+  var shows_help = false
+
   <header>
     <h1>"Dominoes " <em>"Across the"</em> " Dunes"</h1>
     <DesertPicker/>
     <div class="buttons">
-      <button
-        class="ghost icon"
-        aria-label="Copy a link to this run"
-        data-tip="Copy a link to this run"
-        on.click={share()}
-      >
+      <IconButton label="Copy a link to this run" on.press={share()}>
         <Icon name={icons.share_2}/>
-      </button>
-      <SoundButton/>
+      </IconButton>
+      <IconButton
+        label={if speaker.is_on { "Turn sound off" } else { "Turn sound on" }}
+        on.press={speaker.toggle()}
+      >
+        <Icon name={if speaker.is_on { icons.volume_2 } else { icons.volume_x }}/>
+      </IconButton>
+      <IconButton label="How to play" on.press={@shows_help = true}>
+        <Icon name={icons.circle_question_mark}/>
+      </IconButton>
     </div>
   </header>
+  if @shows_help { <Help on.close={@shows_help = false}/> }
 }
 
-view SoundButton() {
-  live label = if speaker.is_on { "Turn sound off" } else { "Turn sound on" }
-
-  <button class="ghost icon" aria-label={@label} data-tip={@label} on.click={speaker.toggle()}>
-    <Icon name={if speaker.is_on { icons.volume_2 } else { icons.volume_x }}/>
+view IconButton(label: Str, children: view(), on.press) {
+  <button class="ghost icon" aria-label={label} data-tip={label} on.click={on.press()}>
+    children()
   </button>
 }

@@ -36,3 +36,12 @@ test "a damaged link says so" {
   tab = open_tab("/?desert=1#AAAq")
   expect tab.has_text(css(".toast"), "couldn't be read") and dominoes(tab) == 1
 }
+
+test "the keys do nothing to the desert while the help is open" {
+  tab = open_tab("/")
+  tab.click("How to play")
+  expect tab.is_visible("Uphill is slow.")
+  tab.press("up")
+  tab.click("To the dunes")
+  expect not tab.is_visible("Uphill is slow.") and dominoes(tab) == 1
+}

@@ -1,0 +1,58 @@
+import test_tabs { css, open_tab, wait }
+
+import ../player { counts, dominoes, move_through, pull, start }
+
+with test_tabs
+
+test "the keys lay a line, fork it and push it" {
+  tab = open_tab("/")
+  for key in ["up", "up", "left", "left", "down"] { tab.press(key) }
+  expect dominoes(tab) == 4
+  for key in ["[", "[", "right", "right", "p"] { tab.press(key) }
+  wait(2s)
+  expect counts(tab) == [6, 0, 174]
+  tab.press("ctrl+z")
+  expect counts(tab) == [0, 5, 175]
+}
+
+// The first tile stands at (94, 291), and faces 19 degrees south of east.
+test "left and right are the line's own" {
+  tab = open_tab("/")
+  (key, y) = each(("left", "292"), ("up", "297"), ("right", "301"))
+  tab.press(key)
+  expect tab.attribute(css(".tip"), "cy") == y
+}
+
+test "Escape or Undo in the middle of a drag ends it, and takes it back" {
+  tab = open_tab("/")
+  pull(tab, [start, (294, 291)])
+  tab.press(each("escape", "ctrl+z"))
+  move_through(tab, [(400, 291)])
+  tab.pointer_up()
+  expect dominoes(tab) == 1
+}
+
+test "a push in the middle of a drag plays what has been laid" {
+  tab = open_tab("/")
+  pull(tab, [start, (294, 291)])
+  tab.press("p")
+  move_through(tab, [(400, 291)])
+  wait(2s)
+  expect counts(tab) == [11, 0, 169]
+}
+
+test "on the timeline, the arrows wind the run and lay no tiles" {
+  tab = open_tab("/")
+  tab.click("Push")
+  tab.type("Moment of the run", "500")
+  tab.press_in("Moment of the run", "right")
+  expect tab.value("Moment of the run") == "525" and dominoes(tab) == 1
+}
+
+test "Escape still closes the desert picker" {
+  tab = open_tab("/")
+  tab.click(css(".current"))
+  expect tab.is_visible("Surprise me")
+  tab.press("escape")
+  expect not tab.is_visible("Surprise me")
+}
