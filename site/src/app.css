@@ -11,3 +11,10 @@ main {
 
 .stage, aside { display: flex; flex-direction: column; gap: 10px; min-width: 0; }
 aside { gap: 14px; }
+
+/* On an upright screen, the desert is turned (state/camera.stet), and the rest goes under it. */
+@media (orientation: portrait) {
+  main { grid-template-columns: minmax(0, max(340px, (100dvh - 220px) * 640 / 1000)); padding: 8px 10px; }
+  .stage, aside { display: contents; }
+  .stage :global(.timeline), aside :global(:is(.results, .tile-box)) { order: 1; }
+}

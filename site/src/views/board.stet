@@ -1,16 +1,10 @@
 // The desert, and all that stands on it.
-import ../rules/desert { height, width }
-import ../rules/spot { Spot, rounded }
+import ../state/camera
 import ../state/game
 import ./domino { Dominoes }
 import ./gong { HangingGong }
 import ./guides { GroundMarks, Guides }
 import ./scenery { Scenery }
-
-fn spot_under(event: PointerEvent) -> Spot {
-  scale = F64(width) / event.width
-  Spot { x: rounded(event.x * scale), y: rounded(event.y * scale) }
-}
 
 pub view Board() {
   // Only the pointer that began a drag steers it, so a second finger does no harm.
@@ -19,22 +13,22 @@ pub view Board() {
   fn press(event: PointerEvent) {
     if event.button != 0 or game.is_dragging { return }
     @pointer_id = event.id
-    game.press(spot_under(event))
+    game.press(camera.spot_under(event))
   }
 
   <div class="board">
     <Scenery desert={game.desert}/>
     <svg
       class="pieces"
-      viewBox="0 0 {width} {height}"
+      viewBox="0 0 {camera.width} {camera.height}"
       role="application"
       aria-label="The desert"
       on.pointerdown={press(event)}
-      on.pointermove={if event.id == @pointer_id { game.drag_to(spot_under(event)) }}
+      on.pointermove={if event.id == @pointer_id { game.drag_to(camera.spot_under(event)) }}
       on.pointerup={if event.id == @pointer_id { game.finish_drag() }}
       on.pointercancel={if event.id == @pointer_id { game.cancel_drag() }}
     >
-      <GroundMarks/>
+      <g transform={camera.ground}><GroundMarks/></g>
       <Dominoes/>
       for i, gong in game.desert.gongs key gong.beat {
         <HangingGong gong={gong} timing={game.timings[i]}/>

@@ -1,6 +1,7 @@
 import ../drawing/solid { Solid, tilt_after }
 import ../rules/tally { has_fallen }
 import ../rules/tile { Tile, indexes }
+import ../state/camera
 import ../state/game
 import ../state/playback
 
@@ -33,7 +34,7 @@ pub view Dominoes() {
 
   // A fallen tile lies on the one that it pushed, and a standing tile hides those behind it.
   live bottom_first =
-    indexes(@tiles).sorted_by(i => if @are_down[i] { -i } else { @tiles[i].spot.y })
+    indexes(@tiles).sorted_by(i => if @are_down[i] { -i } else { camera.show(@tiles[i].spot).y })
 
   <g class="shadows">
     for i, tile in @tiles key i { <Shadow tile={tile} tilt={@tilts[i]}/> }
@@ -44,12 +45,12 @@ pub view Dominoes() {
 }
 
 view Domino(tile: Tile, tilt: F64, is_down: Bool) {
-  live solid = Solid { heading: tile.heading, tilt }
+  live solid = Solid { heading: camera.show_heading(tile.heading), tilt }
 
   <g
     class="domino"
     class.fallen={is_down}
-    transform="translate({tile.spot.x} {tile.spot.y})"
+    transform={camera.standing_at(tile.spot)}
     style.color={colors[tile.line % colors.size]}
   >
     <path class="side" d={@solid.side()}/>
@@ -67,7 +68,7 @@ view Domino(tile: Tile, tilt: F64, is_down: Bool) {
 
 view Shadow(tile: Tile, tilt: F64) {
   <path
-    transform="translate({tile.spot.x} {tile.spot.y})"
-    d={Solid { heading: tile.heading, tilt }.shadow()}
+    transform={camera.standing_at(tile.spot)}
+    d={Solid { heading: camera.show_heading(tile.heading), tilt }.shadow()}
   />
 }

@@ -1,5 +1,6 @@
 import ../rules/desert { Gong }
 import ../rules/score { Timing }
+import ../state/camera
 import ../state/playback
 import ./tag { Tag }
 
@@ -8,7 +9,7 @@ pub view HangingGong(gong: Gong, timing: Timing) {
   <g
     class="gong"
     class.rung={timing.has_rung(playback.now)}
-    transform="translate({gong.spot.x} {gong.spot.y})"
+    transform={camera.standing_at(gong.spot)}
   >
     <ellipse class="shadow" cx="14" cy="24" rx="34" ry="10"/>
     <circle class="ripple" r="22"/>

@@ -2,6 +2,7 @@
 import ../rules/spot { Spot }
 import ../rules/survey
 import ../rules/tile { Tile, is_after_sharp_bend }
+import ../state/camera
 import ../state/game
 import ../state/playback
 import ./tag { Tag }
@@ -31,19 +32,19 @@ pub view Guides() {
   live tiles = game.layout.tiles
 
   for mark in survey.beat_marks(@tiles, game.run) {
-    <g class="beat-mark" transform={placed_at(beside(@tiles[mark.tile]))}>
+    <g class="beat-mark" transform={camera.standing_at(beside(@tiles[mark.tile]))}>
       <circle r="9"/>
       <text y="4.5">"{mark.beat}"</text>
     </g>
   }
   for i, tile in @tiles key i {
     if is_after_sharp_bend(@tiles, i) {
-      <g class="warning-sign sharp" transform={placed_at(beside(tile))}>
+      <g class="warning-sign sharp" transform={camera.standing_at(beside(tile))}>
         <path d="M 0 -13 L 13 10 H -13 Z"/>
         <text y="7.5">"!"</text>
       </g>
     } else if game.run.fates[i] is :blocked(_) {
-      <g class="warning-sign blocked" transform={placed_at(tile.spot)}>
+      <g class="warning-sign blocked" transform={camera.standing_at(tile.spot)}>
         <circle r="9"/>
         <path d="M -4 -4 L 4 4 M 4 -4 L -4 4"/>
       </g>
@@ -74,8 +75,6 @@ fn trail(tiles: [Tile]) -> Text {
   gaps = tiles.map(tile => tile.gap())
   gaps.map(gap => "M {gap.from.x} {gap.from.y} L {gap.to.x} {gap.to.y}").join(" ")
 }
-
-fn placed_at(spot: Spot) -> Text { "translate({spot.x} {spot.y})" }
 
 // A spot on the tile's southern side, where its height doesn't get in the way.
 fn beside(tile: Tile) -> Spot {

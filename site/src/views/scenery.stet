@@ -2,11 +2,12 @@
 import ../drawing/relief { Relief }
 import ../rules/desert { Desert, Rock, height, width }
 import ../rules/spot { Spot }
+import ../state/camera
 
 pub view Scenery(desert: Desert) {
   live relief = Relief(desert.dunes)
 
-  <svg class="scenery" viewBox="0 0 {width} {height}" aria-hidden="true">
+  <svg class="scenery" viewBox="0 0 {camera.width} {camera.height}" aria-hidden="true">
     <defs>
       <linearGradient id="sand" x2="1" y2="1">
         <stop offset="0" stop-color="#efb46c"/>
@@ -15,9 +16,11 @@ pub view Scenery(desert: Desert) {
       <filter id="soften"><feGaussianBlur stdDeviation="4"/></filter>
       <clipPath id="lee"><path d={@relief.lee}/></clipPath>
     </defs>
-    <g class="sunlight"><Washes terraces={@relief.terraces}/></g>
-    <g class="shade" clip-path="url(#lee)"><Washes terraces={@relief.terraces}/></g>
-    <path class="contours" d={@relief.terraces[2..].join("")}/>
+    <g transform={camera.ground}>
+      <g class="sunlight"><Washes terraces={@relief.terraces}/></g>
+      <g class="shade" clip-path="url(#lee)"><Washes terraces={@relief.terraces}/></g>
+      <path class="contours" d={@relief.terraces[2..].join("")}/>
+    </g>
     for i, rock in desert.rocks key i { <Boulder rock={rock}/> }
     <Plinth spot={desert.start}/>
   </svg>
@@ -33,10 +36,7 @@ view Washes(terraces: List<Text>) {
 
 // It's drawn with a radius of 10. Its size also picks its tilt, so that no two look the same.
 view Boulder(rock: Rock) {
-  <g
-    class="rock"
-    transform="translate({rock.spot.x} {rock.spot.y}) scale({F64(rock.radius) / 10.0})"
-  >
+  <g class="rock" transform="{camera.standing_at(rock.spot)} scale({F64(rock.radius) / 10.0})">
     <path class="rock-shadow" d="M -7 7 L 4 -7 L 17 1 L 20 7 L 15 12 L 2 11 Z"/>
     <g transform="rotate({rock.radius * 17 % 50 - 25})">
       <path fill="#94553f" d="M -10 1 L -8 -6 L -2 -10 L 6 -8 L 10 -1 L 8 7 L 1 10 L -7 7 Z"/>
@@ -48,7 +48,7 @@ view Boulder(rock: Rock) {
 }
 
 view Plinth(spot: Spot) {
-  <g transform="translate({spot.x} {spot.y})">
+  <g transform={camera.standing_at(spot)}>
     <circle class="rock-shadow" cx="3" cy="3" r="21"/>
     <circle class="plinth" r="20"/>
     <circle class="plinth-pattern" r="16"/>

@@ -2,3 +2,8 @@ header { grid-column: 1 / -1; display: flex; flex-wrap: wrap; align-items: cente
 h1 { margin: 0 auto 0 0; font-size: 1.7rem; font-weight: 600; }
 h1 em { color: var(--gold); font-weight: 400; }
 .buttons { display: flex; align-items: center; gap: 2px; }
+
+@media (max-width: 600px) {
+  header { justify-content: space-between; }
+  h1 { width: 100%; font-size: 1.3rem; }
+}
