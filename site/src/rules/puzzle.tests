@@ -1,3 +1,6 @@
+import ./samples { by_hand, draw }
+import ./stroke { pick }
+
 test "every desert can be solved perfectly, with the tiles in its box" {
   set_time_limit(300s)
   for number in 1..=last_number {
@@ -19,4 +22,29 @@ test "a number always gives the same desert" {
   expect first.start == Spot { x: 94, y: 291 } and first.tile_count == 180
   expect first.gongs.map(gong => (gong.beat, gong.spot.x, gong.spot.y))
     == [(4, 521, 229), (6, 736, 183), (9, 919, 428)]
+}
+
+fn stars_for_tracing(number: DesertNumber) -> Int {
+  Puzzle { desert, solution } = generate(number)
+  var layout = Layout(desert)
+  for line in 0..solution.line_count() {
+    tiles = solution.tiles[1..].filter(tile => tile.line == line)
+    gong = desert.gongs[tiles.last()?.gong else panic("a line ends at a gong")]
+    from = pick(layout, tiles[0].pushed_from) else return 0
+    draw(
+      edit layout,
+      from,
+      by_hand([tiles[0].pushed_from] + tiles.map(tile => tile.spot) + [gong.spot]),
+    )
+  }
+
+  score.stars(score.timings(layout, wave.topple(layout.tiles)))
+}
+
+// A line trails the pointer and cuts its corners, so a traced solution can be a little off the
+// beat.
+test "a hand that traces the solution rings every gong, and nearly always on the beat" {
+  set_time_limit(120s)
+  stars = List.filled_by(100, index => stars_for_tracing(index + 1))
+  expect not stars.has(0) and stars.count(earned => earned >= 2) >= 95
 }

@@ -2,7 +2,7 @@
 import ./desert { Desert, Gong, Rock, TileCount }
 import ./dunes { Dunes }
 import ./layout { Layout }
-import ./spot { Spot }
+import ./spot { Spot, rounded }
 import ./stroke { Stroke }
 
 pub fn at(x: Int, y: Int) -> Spot { Spot { x, y } }
@@ -26,4 +26,20 @@ pub fn level_desert(
 pub fn draw(edit layout: Layout, from: Int, path: [Spot]) {
   var stroke = Stroke { tip: from }
   for pointer in path { stroke.follow(edit layout, pointer) }
+}
+
+// The same path as a hand would give it, in many small moves.
+pub fn by_hand(path: [Spot]) -> List<Spot> {
+  var moves = List<Spot>()
+  for leg in 1..path.size {
+    (from, to) = (path[leg - 1], path[leg])
+    steps = 1 + rounded(from.distance_to(to)) / 3
+    for step in 1..=steps {
+      moves.push(
+        at(from.x + (to.x - from.x) * step / steps, from.y + (to.y - from.y) * step / steps)
+      )
+    }
+  }
+
+  moves
 }

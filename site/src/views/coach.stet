@@ -38,7 +38,7 @@ fn way_to_silent_gong() -> Str {
   } else if game.layout.boxed == 0 {
     "The box is empty. Fork later, so that your lines share more of their tiles."
   } else if game.layout.is_loose_end(game.tip) {
-    "Each gong shows when it would ring if you went straight there. Wander until that's its beat."
+    "Wander until a gong's forecast meets its beat. Then let go, and press that gong."
   } else {
     "Drag from any tile to fork a new line toward another gong."
   }

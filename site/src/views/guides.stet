@@ -55,6 +55,9 @@ pub view Guides() {
   } else if not playback.is_pushed {
     <Outlook/>
   }
+  if game.is_dragging {
+    <Tag spot={@tiles[game.tip].spot} below={-44} text="{game.layout.boxed} left"/>
+  }
 }
 
 view Outlook() {

@@ -1,6 +1,6 @@
 import test_tabs { css, open_tab }
 
-import ../player { counts, draw, gong_4, play_to_end, start }
+import ../player { counts, draw, gong_4, play_to_end, pull, start }
 
 with test_tabs
 
@@ -12,6 +12,12 @@ test "a line is marked with its beats, and forecasts its gong" {
   draw(tab, [gong_4])
   expect tab.texts(css(".tag")) == ["Will ring on 2.95 · Early"]
   expect tab.texts(css(".beat-mark")) == ["1", "2"]
+}
+
+test "a drag says how many tiles are left" {
+  tab = open_tab("/")
+  pull(tab, [start, (294, 291)])
+  expect tab.is_visible("169 left")
 }
 
 test "a sharp bend gets a warning" {
