@@ -1,6 +1,7 @@
 import ./desert { Gong }
 import ./dunes { Dunes }
 import ./samples { at, level_desert }
+import ./wave
 
 // A line of four tiles going east, and a fork of two that leaves the second and comes back over it.
 fn crossed() -> Layout {
@@ -88,4 +89,18 @@ test "lifting from a tangle leaves every other tile as it was" (steps: List<(u8,
   layout.lift(lifted)
   kept = List.filled_by(before.size, i => i).filter(i => not leads_to(before, lifted, i))
   expect layout.tiles.map(tile => tile.gap()) == kept.map(i => before[i].gap())
+}
+
+test "of two lines that mirror each other into a crossing, the older gets through" {
+  var layout = Layout(level_desert())
+  older_side = each(-1, 1)
+  for side in [older_side, -older_side] {
+    for step, (x, y) in [(116, 9), (133, 14), (151, 14), (168, 7), (186, -7)] {
+      expect layout.stand(if step == 0 { 0 } else { layout.newest() }, at(x, 300 + side * y))
+    }
+  }
+
+  // The gaps are 18, 18, 18, 18 and 23 long.
+  fates = wave.topple(layout.tiles).fates
+  expect fates[5] == :falls(395) and fates[10] == :blocked(395)
 }

@@ -60,3 +60,25 @@ test "Undo and Clear end a run" {
   tab.click(each("Undo", "Clear"))
   expect dominoes(tab) == 1 and counts(tab) == [0, 1, 179] and tab.is_visible("Push")
 }
+
+test "a tile is drawn upright until the wave gets to it, and then lies along its line" {
+  tab = open_tab("/")
+  draw(tab, [start, (294, 291)])
+  last = css(".domino[transform='translate(274 291)']")
+  upright = tab.bounding_box(last)
+  tab.click("Push")
+  wait(400ms)
+  expect tab.bounding_box(last) == upright
+  wait(1s)
+  expect tab.bounding_box(last).width > 1.5 * upright.width
+}
+
+test "the bar is shared out as the counts are" {
+  tab = open_tab("/")
+  draw(tab, [start, (294, 291), (274, 400)])
+  tab.click("Push")
+  wait(2s)
+  whole = tab.bounding_box(css(".bar")).width
+  expect tab.bounding_boxes(css(".bar span")).map(part => (180.0 * part.width / whole).round())
+    == [11.0, 5.0, 164.0]
+}

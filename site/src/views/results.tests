@@ -17,6 +17,7 @@ test "a straight line rings its gong early, and leaves the others silent" {
   expect tab.is_visible("2.95 · Early") and tab.is_visible("Some gongs stayed silent")
 
   // The timeline is ten beats long.
+  expect ["40%", "60%", "90%"].all(x => tab.count(css(".due[cx='{x}']")) == 1)
   expect tab.attribute(css(".strike circle"), "cx") == "29.52%"
 }
 
