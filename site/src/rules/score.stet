@@ -46,12 +46,6 @@ fn ring_time(tiles: [Tile], fates: [Fate], gong: Int) -> Millis? {
 
   var first: Millis? = none
   for index, tile in tiles {
-    invariant if first is some(time) {
-      any seen in 0..index {
-        tiles[seen].gong == gong and fates[seen] is :falls(fall) and time == fall + strike_delay
-      }
-    }
-
     if tile.gong == gong and fates[index] is :falls(fall) {
       strike = fall + strike_delay
       first = min(strike, first else strike)

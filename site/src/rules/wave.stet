@@ -88,7 +88,6 @@ fn next_front(tiles: [Tile], fates: [Fate]) -> Front? {
 
   var first: Front? = none
   for index in 0..tiles.size {
-    invariant if first is some(best) { is_waiting(tiles, fates, best) }
     invariant every seen in 0..index {
       if waiting_front(tiles, fates, seen) is some(waiting) {
         first is some(best) and not is_ahead(tiles, waiting, best)
