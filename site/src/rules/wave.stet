@@ -149,3 +149,11 @@ pub proof fn a_tile_needs_a_push(tiles: [Tile], index: Int, pusher: Int, time: M
   claim topple(tiles).fates[pusher] is :falls(earlier) and earlier + tiles[index].delay == time
   claim -40 <= spot.turn(tiles[pusher].heading, tiles[index].heading) <= 40
 }
+
+// A wave never peters out. Away from a crossing, it takes every gentle bend.
+pub proof fn a_wave_carries_on(tiles: [Tile], index: Int, pusher: Int, time: Millis) {
+  require are_linked(tiles) and 0 <= index < tiles.size and tiles[index].pusher == pusher
+  require topple(tiles).fates[pusher] == :falls(time) and tiles[index].rival is none
+  require -40 <= spot.turn(tiles[pusher].heading, tiles[index].heading) <= 40
+  claim topple(tiles).fates[index] is :falls(_)
+}
