@@ -18,6 +18,8 @@
   --muted-foreground: #bfb0c9;
   --accent: #3a2e50;
   --secondary: #342947;
+  --selected: #3a2e50;
+  --destructive: #ff9d8a;
   --border: #403456;
   --primary: #ffcf5e;
   --primary-text: #ffcf5e;
