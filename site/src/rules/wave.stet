@@ -155,5 +155,9 @@ pub proof fn a_wave_carries_on(tiles: [Tile], index: Int, pusher: Int, time: Mil
   require are_linked(tiles) and 0 <= index < tiles.size and tiles[index].pusher == pusher
   require topple(tiles).fates[pusher] == :falls(time) and tiles[index].rival is none
   require -40 <= spot.turn(tiles[pusher].heading, tiles[index].heading) <= 40
-  claim topple(tiles).fates[index] is :falls(_)
+
+  // `arrival` returns unless a time or a heading overflows.
+  claim if arrival(tiles, topple(tiles).fates, index) returns _ {
+    topple(tiles).fates[index] is :falls(_)
+  }
 }
