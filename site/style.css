@@ -3,7 +3,7 @@
 @palette { color: #f2b544; gray: cool }
 
 /* The desert glows against a night sky, whatever the device's theme. */
-:root {
+:root:has(.dark) {
   --gold: #ffcf5e;
   --early: #8cc8ff;
   --late: #ff9d8a;
@@ -18,8 +18,6 @@
   --muted-foreground: #bfb0c9;
   --accent: #3a2e50;
   --secondary: #342947;
-  --selected: #3a2e50;
-  --destructive: #ff9d8a;
   --border: #403456;
   --primary: #ffcf5e;
   --primary-text: #ffcf5e;

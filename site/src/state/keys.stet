@@ -22,7 +22,7 @@ pub const commands: List<Command<Move>> = [
   Command { id: Move.ahead, label: "Stand a tile straight ahead", keys: "up" },
   Command { id: Move.left, label: "Stand one to the line's left", keys: "left" },
   Command { id: Move.right, label: "Stand one to the line's right", keys: "right" },
-  Command { id: Move.back, label: "Pick up the circled tile", keys: "down" },
+  Command { id: Move.back, label: "Pick up from the circled tile on", keys: "down" },
   Command { id: Move.previous_tile, label: "Circle an earlier tile, to fork from", keys: "[" },
   Command { id: Move.next_tile, label: "Circle a later tile", keys: "]" },
   Command { id: Move.push, label: "Push, or stop", keys: "p" },
