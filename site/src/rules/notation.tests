@@ -1,4 +1,7 @@
+import ./puzzle
 import ./samples { at, draw, level_desert }
+import ./score
+import ./wave
 
 test "any layout reads back exactly" (strokes: List<(u8, u8, u8)>) {
   var layout = Layout(level_desert(tile_count: 60))
@@ -7,6 +10,17 @@ test "any layout reads back exactly" (strokes: List<(u8, u8, u8)>) {
   }
 
   expect parse(layout.desert, write(layout)) == layout
+}
+
+// It has a line of 22 tiles to the first gong, and then a fork of two.
+test "a link that the first version wrote still plays the same run" {
+  link = "AAAqFQABKhUAAioVAAMqFQAEKhUABSoVAAYqFQAHKhUACCoVAAkqFQAKKhYACyoW"
+    + "AAwqFQANKhYADioWAA8qFQAQKhYAESoVABIqFgATKhYAFCoVABUqFgAGKCAAFyci"
+  layout = parse(puzzle.generate(1).desert, link) else panic("the link was refused")
+  expect layout.tiles.map(tile => tile.line) == List.filled(23, 0) + [1, 1]
+  expect layout.tiles[23].pusher == 6 and layout.tiles[24].spot == at(233, 291)
+  expect score.timings(layout, wave.topple(layout.tiles))[0].rings_at == 1771
+  expect write(layout) == link
 }
 
 test "a layout with more tiles than the box holds is refused" {
