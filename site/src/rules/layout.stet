@@ -1,7 +1,7 @@
 // The tiles that a player has set up, and those that are still in the box.
 import ./desert { Desert }
 import ./spot { Gap, Spot }
-import ./tile { Tile, are_linked }
+import ./tile { Tile, are_linked, is_fork }
 
 // No tile stands this close to another, or further than `longest_gap` from its pusher.
 pub const clearance = 9
@@ -43,11 +43,25 @@ pub fn Layout.is_loose_end(self, index: Int) -> Bool {
   @tiles[index].gong is none and @is_end(index)
 }
 
+// Whether another tile has the same pusher as this one.
+pub fn Layout.has_sibling(self, index: Int, apart_from: Int? = none) -> Bool {
+  for other, tile in @tiles {
+    if other != index and other != apart_from and tile.pusher == @tiles[index].pusher {
+      return true
+    }
+  }
+
+  false
+}
+
 pub fn Layout.has_line_to(self, gong: Int) -> Bool { @tiles.any(tile => tile.gong == gong) }
 
 // Takes a tile from the box and stands it at `spot`, where `pusher` will knock it over. It returns
 // false if the box is empty or the tile won't fit.
-pub fn Layout.stand(edit self, pusher: Int, spot: Spot) -> Bool {
+//
+// A tile at the end of a line carries that line on, and any other begins a new one. `as_fork`
+// begins one even at an end, for setting up again a line that stops where several forks leave it.
+pub fn Layout.stand(edit self, pusher: Int, spot: Spot, as_fork: Bool = false) -> Bool {
   claim if not result { identical(self, old self) }
   claim if result {
     @boxed == old @boxed - 1 and @tiles.size == old @tiles.size + 1
@@ -58,7 +72,8 @@ pub fn Layout.stand(edit self, pusher: Int, spot: Spot) -> Bool {
   }
 
   if not @can_stand(pusher, spot) { return false }
-  var tile = @tile_after(pusher, spot)
+  line = if @is_end(pusher) and not as_fork { @tiles[pusher].line } else { @line_count() }
+  var tile = @tile_after(pusher, spot, line)
   tile.rival = @crossed_by(tile.gap()).first()
   if tile.rival is some(rival) { @tiles[rival].rival = @tiles.size }
   @tiles.push(tile)
@@ -96,8 +111,7 @@ fn Layout.crossed_by(self, gap: Gap) -> List<Int> {
   crossed
 }
 
-// A tile at the end of a line carries that line on, and any other begins a new one.
-fn Layout.tile_after(self, pusher: Int, spot: Spot) -> Tile {
+fn Layout.tile_after(self, pusher: Int, spot: Spot, line: Int) -> Tile {
   claim result.spot == spot
     and result.pusher == pusher
     and result.pushed_from == @tiles[pusher].spot
@@ -107,7 +121,7 @@ fn Layout.tile_after(self, pusher: Int, spot: Spot) -> Tile {
   Tile {
     spot,
     heading,
-    line: if @is_end(pusher) { @tiles[pusher].line } else { @line_count() },
+    line,
     pusher,
     pushed_from: from,
     delay: @desert.delay(from, spot),
@@ -121,13 +135,19 @@ pub fn Layout.line_count(self) -> Int {
   count
 }
 
-// Puts a tile back in the box, with all those that it leads to. The first tile always stays.
+// Puts a tile back in the box, with all those that it leads to. The first tile always stays. A
+// fork keeps its age, unless it's left as the only way on from its parent line, which it then
+// joins.
 pub fn Layout.lift(edit self, lifted: Int) {
   var rest = Layout(@desert), new_places: List<Int?> = [0]
   for index, tile in @tiles {
     pusher = tile.pusher else continue
     if lifted != 0 and index != lifted and new_places[pusher] is some(place) {
-      if not rest.stand(place, tile.spot) { panic("taking tiles away can only make more room") }
+      stays_fork = is_fork(@tiles, index) and @has_sibling(index, apart_from: lifted)
+      if not rest.stand(place, tile.spot, as_fork: stays_fork) {
+        panic("taking tiles away can only make more room")
+      }
+
       new_places.push(rest.newest())
     } else {
       new_places.push(none)

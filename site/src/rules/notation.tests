@@ -1,5 +1,5 @@
 import ./puzzle
-import ./samples { at, draw, level_desert }
+import ./samples { at, draw, level_desert, two_forks_on_one_tile }
 import ./score
 import ./wave
 
@@ -21,6 +21,19 @@ test "a link that the first version wrote still plays the same run" {
   expect layout.tiles[23].pusher == 6 and layout.tiles[24].spot == at(233, 291)
   expect score.timings(layout, wave.topple(layout.tiles))[0].rings_at == 1771
   expect write(layout) == link
+}
+
+test "two forks at the end of a line keep their ages in a save" {
+  var layout = two_forks_on_one_tile()
+  layout.lift(2)
+  expect write(layout)
+    == codec.base64_url([0, 0, 42, 24, 0, 0, 36, 9, 128, 1, 39, 35, 0, 1, 39, 13])
+  expect parse(layout.desert, write(layout)) == layout
+}
+
+test "a link can't make a fork of the only way on from a line" {
+  expect parse(level_desert(), codec.base64_url([128, 0, 42, 24, 0, 0, 36, 9])) is not none
+  expect parse(level_desert(), codec.base64_url([128, 0, 42, 24])) is none
 }
 
 test "a layout with more tiles than the box holds is refused" {

@@ -22,6 +22,18 @@ pub fn level_desert(
   }
 }
 
+// A line of three tiles, with a fork from its first and then two from its second.
+pub fn two_forks_on_one_tile() -> Layout {
+  var layout = Layout(level_desert())
+  for (pusher, spot) in [
+    (0, at(118, 300)), (1, at(136, 300)), (0, at(112, 285)), (1, at(133, 311)), (1, at(133, 289)),
+  ] {
+    expect layout.stand(pusher, spot)
+  }
+
+  layout
+}
+
 // Drags from a tile through each of these spots.
 pub fn draw(edit layout: Layout, from: Int, path: [Spot]) {
   var stroke = Stroke { tip: from }

@@ -22,6 +22,11 @@ pub fn Tile.gap(self) -> Gap { Gap { from: @pushed_from, to: @spot } }
 
 pub fn indexes(tiles: [Tile]) -> List<Int> { List.filled_by(tiles.size, index => index) }
 
+// Whether the tile begins a line that branches off another.
+pub fn is_fork(tiles: [Tile], index: Int) -> Bool {
+  tiles[index].pusher is some(pusher) and tiles[pusher].line != tiles[index].line
+}
+
 // Whether the tile is turned too far for the one before it to knock it over.
 pub fn is_after_sharp_bend(tiles: [Tile], index: Int) -> Bool {
   pusher = tiles[index].pusher else return false
