@@ -1,7 +1,7 @@
 // The tiles that a player has set up, and those that are still in the box.
 import ./desert { Desert }
 import ./spot { Gap, Spot }
-import ./tile { Tile, are_linked, is_fork }
+import ./tile { Tile, are_linked, are_numbered_by_age, is_fork }
 
 // No tile stands this close to another, or further than `longest_gap` from its pusher.
 pub const clearance = 9
@@ -15,6 +15,7 @@ pub type Layout {
   // No tile is made or lost, and none is taken from an empty box.
   claim @tiles.size + @boxed == @desert.tile_count and @boxed >= 0
   claim @tiles.size >= 1 and are_linked(@tiles)
+  claim are_numbered_by_age(@tiles)
   // Two tiles are rivals exactly when their gaps cross.
   claim every index, tile in @tiles {
     every other in @tiles { tile.gap().crosses(other.gap()) == (other.rival == index) }
@@ -45,6 +46,11 @@ pub fn Layout.is_loose_end(self, index: Int) -> Bool {
 
 // Whether another tile has the same pusher as this one.
 pub fn Layout.has_sibling(self, index: Int, apart_from: Int? = none) -> Bool {
+  require 0 <= index < @tiles.size
+  claim result == any other, tile in @tiles {
+    other != index and other != apart_from and tile.pusher == @tiles[index].pusher
+  }
+
   for other, tile in @tiles {
     if other != index and other != apart_from and tile.pusher == @tiles[index].pusher {
       return true
@@ -62,6 +68,7 @@ pub fn Layout.has_line_to(self, gong: Int) -> Bool { @tiles.any(tile => tile.gon
 // A tile at the end of a line carries that line on, and any other begins a new one. `as_fork`
 // begins one even at an end, for setting up again a line that stops where several forks leave it.
 pub fn Layout.stand(edit self, pusher: Int, spot: Spot, as_fork: Bool = false) -> Bool {
+  claim result == old @can_stand(pusher, spot)
   claim if not result { identical(self, old self) }
   claim if result {
     @boxed == old @boxed - 1 and @tiles.size == old @tiles.size + 1
@@ -69,6 +76,17 @@ pub fn Layout.stand(edit self, pusher: Int, spot: Spot, as_fork: Bool = false) -
 
   claim if result {
     @tiles[@newest()].spot == spot and @tiles[@newest()].pusher == pusher
+  }
+
+  // A line keeps its age whenever it's carried on, and any other tile is a fork.
+  claim if result {
+    is_fork(@tiles, @newest()) == (as_fork or not old @is_end(pusher))
+  }
+
+  // The tiles that were standing stay as they were, though one may have been crossed.
+  claim identical(@desert, old @desert)
+  claim every index, tile in old @tiles {
+    @tiles[index] == Tile { ..tile, rival: @tiles[index].rival }
   }
 
   if not @can_stand(pusher, spot) { return false }
@@ -130,6 +148,8 @@ fn Layout.tile_after(self, pusher: Int, spot: Spot, line: Int) -> Tile {
 }
 
 pub fn Layout.line_count(self) -> Int {
+  claim every tile in @tiles { tile.line < result }
+
   var count = 0
   for tile in @tiles { count = max(count, tile.line + 1) }
   count
@@ -139,13 +159,85 @@ pub fn Layout.line_count(self) -> Int {
 // fork keeps its age, unless it's left as the only way on from its parent line, which it then
 // joins.
 pub fn Layout.lift(edit self, lifted: Int) {
+  spec before = old @tiles
+  claim identical(@desert, old @desert) and @tiles.size == place_after(before, lifted, before.size)
+
+  // The other tiles stay where they were, in the same order, and after the same pushers.
+  claim every index, tile in before {
+    if stays(before, lifted, index) and tile.pusher is some(pusher) {
+      place = place_after(before, lifted, index)
+      place < @tiles.size
+        and @tiles[place].spot == tile.spot
+        and @tiles[place].pusher == place_after(before, lifted, pusher)
+    }
+  }
+
+  claim every index in 0..before.size {
+    if stays(before, lifted, index) {
+      is_fork(@tiles, place_after(before, lifted, index))
+        == (is_fork(before, index) and not is_only_way_on(before, lifted, index))
+    }
+  }
+
   var rest = Layout(@desert), new_places: List<Int?> = [0]
   for index, tile in @tiles {
+    invariant identical(rest.desert, @desert)
+    invariant every later, found in new_places {
+      every earlier in 0..later {
+        if found is some(place) and new_places[earlier] is some(other) { other < place }
+      }
+    }
+
+    invariant every done, found in new_places {
+      if found is some(place) and not rest.is_end(place) {
+        any follower in 0..index { follower != lifted and @tiles[follower].pusher == done }
+      }
+    }
+
+    invariant new_places.size == max(index, 1)
+    invariant rest.tiles.size == place_after(@tiles, lifted, new_places.size)
+    invariant every done, place in new_places {
+      if stays(@tiles, lifted, done) {
+        place == place_after(@tiles, lifted, done)
+      } else {
+        place is none
+      }
+    }
+
+    invariant every done, found in new_places {
+      if found is some(place) {
+        0 <= place < rest.tiles.size
+          and (if @tiles[done].pusher is some(pusher) {
+            rest.tiles[place].spot == @tiles[done].spot
+              and rest.tiles[place].pusher == new_places[pusher]
+          })
+      }
+    }
+
+    invariant every done, found in new_places {
+      if found is some(place) {
+        is_fork(rest.tiles, place)
+          == (is_fork(@tiles, done) and not is_only_way_on(@tiles, lifted, done))
+      }
+    }
+
     pusher = tile.pusher else continue
-    if lifted != 0 and index != lifted and new_places[pusher] is some(place) {
+    prove stays(@tiles, lifted, index)
+      == (index != lifted and pusher != lifted and new_places[pusher] is not none)
+    prove place_after(@tiles, lifted, index + 1)
+      == place_after(@tiles, lifted, index) + (if stays(@tiles, lifted, index) { 1 } else { 0 })
+    if index != lifted and pusher != lifted and new_places[pusher] is some(place) {
       stays_fork = is_fork(@tiles, index) and @has_sibling(index, apart_from: lifted)
+      prove stays_fork == (is_fork(@tiles, index) and not is_only_way_on(@tiles, lifted, index))
+      prove if not stays_fork { rest.is_end(place) }
+      spec so_far = rest.tiles
       if not rest.stand(place, tile.spot, as_fork: stays_fork) {
         panic("taking tiles away can only make more room")
+      }
+
+      prove is_fork(rest.tiles, rest.newest()) == stays_fork
+      prove every earlier in 0..so_far.size {
+        is_fork(rest.tiles, earlier) == is_fork(so_far, earlier)
       }
 
       new_places.push(rest.newest())
@@ -155,4 +247,23 @@ pub fn Layout.lift(edit self, lifted: Int) {
   }
 
   self = rest
+}
+
+// Whether a tile is still standing once `lifted` has been picked up.
+pub spec fn stays(tiles: [Tile], lifted: Int, index: Int) -> Bool {
+  decreases max(index, 0)
+
+  pusher = tiles.get(index)?.pusher else return index == 0
+  index != lifted and pusher != lifted and 0 <= pusher < index and stays(tiles, lifted, pusher)
+}
+
+// Where in the list a tile that stays is then.
+pub spec fn place_after(tiles: [Tile], lifted: Int, index: Int) -> Int {
+  range_list(0, index).count(earlier => stays(tiles, lifted, earlier))
+}
+
+pub spec fn is_only_way_on(tiles: [Tile], lifted: Int, index: Int) -> Bool {
+  every other, tile in tiles {
+    if tile.pusher == tiles[index].pusher { other == index or other == lifted }
+  }
 }

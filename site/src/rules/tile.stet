@@ -42,3 +42,17 @@ pub spec fn are_linked(tiles: [Tile]) -> Bool {
       })
   }
 }
+
+// Tiles are listed in the order that they were stood. A fork's number is higher than that of every
+// line that was there before it, and only the first tile to follow a pusher can share its line.
+pub spec fn are_numbered_by_age(tiles: [Tile]) -> Bool {
+  every index, tile in tiles {
+    every earlier in 0..index {
+      if is_fork(tiles, index) {
+        tiles[earlier].line < tile.line
+      } else {
+        tiles[earlier].pusher != tile.pusher
+      }
+    }
+  }
+}
