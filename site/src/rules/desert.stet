@@ -42,6 +42,12 @@ pub fn Desert.delay(self, from: Spot, to: Spot) -> Delay {
 
 // The gong that a tile would land on, if it stood here and fell this way.
 pub fn Desert.gong_struck_from(self, spot: Spot, heading: Heading) -> Int? {
+  spec top = spot.moved(heading, tile_height)
+  claim match result {
+    some(gong) => 0 <= gong < @gongs.size and top.is_within(gong_radius, @gongs[gong].spot)
+    none => every gong in @gongs { not top.is_within(gong_radius, gong.spot) }
+  }
+
   landing = spot.moved(heading, tile_height)
   @gongs.find_where(gong => landing.is_within(gong_radius, gong.spot))
 }

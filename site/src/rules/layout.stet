@@ -16,10 +16,35 @@ pub type Layout {
   claim @tiles.size + @boxed == @desert.tile_count and @boxed >= 0
   claim @tiles.size >= 1 and are_linked(@tiles)
   claim are_numbered_by_age(@tiles)
+  claim @tiles[0].spot == @desert.start and @tiles[0].pushed_from == @desert.start
+  claim @tiles[0].heading == @desert.start_heading and @tiles[0].gong is none
+  // Each other tile's heading, delay and gong are those of where it and its pusher stand.
+  claim every tile in @tiles {
+    if tile.pusher is some(pusher) {
+      tile.pushed_from == @tiles[pusher].spot and is_measured_in(@desert, tile)
+    }
+  }
+  // It stands on clear sand within its pusher's reach, and a line ends at its gong.
+  claim every tile in @tiles {
+    if tile.pusher is some(pusher) {
+      @desert.has_sand_at(tile.spot)
+        and tile.spot.is_within(longest_gap, tile.pushed_from)
+        and @tiles[pusher].gong is none
+    }
+  }
+  claim every index, tile in @tiles {
+    every earlier in 0..index { not tile.spot.is_within(clearance, @tiles[earlier].spot) }
+  }
   // Two tiles are rivals exactly when their gaps cross.
   claim every index, tile in @tiles {
     every other in @tiles { tile.gap().crosses(other.gap()) == (other.rival == index) }
   }
+
+pub spec fn is_measured_in(desert: Desert, tile: Tile) -> Bool {
+  tile.heading == tile.pushed_from.heading_to(tile.spot)
+    and tile.delay == desert.delay(tile.pushed_from, tile.spot)
+    and tile.gong == desert.gong_struck_from(tile.spot, tile.heading)
+}
 
 // The tile that gets the push is already standing.
 pub fn Layout.new(desert: Desert) -> Layout {
@@ -93,6 +118,10 @@ pub fn Layout.stand(edit self, pusher: Int, spot: Spot, as_fork: Bool = false) -
   line = if @is_end(pusher) and not as_fork { @tiles[pusher].line } else { @line_count() }
   var tile = @tile_after(pusher, spot, line)
   tile.rival = @crossed_by(tile.gap()).first()
+  prove every index, other in @tiles { other.gap().crosses(tile.gap()) == (tile.rival == index) }
+  prove every index, other in @tiles { tile.gap().crosses(other.gap()) == (tile.rival == index) }
+  prove if tile.rival is some(rival) { @tiles[rival].rival is none }
+  prove not tile.gap().crosses(tile.gap())
   if tile.rival is some(rival) { @tiles[rival].rival = @tiles.size }
   @tiles.push(tile)
   @boxed -= 1
@@ -133,6 +162,7 @@ fn Layout.tile_after(self, pusher: Int, spot: Spot, line: Int) -> Tile {
   claim result.spot == spot
     and result.pusher == pusher
     and result.pushed_from == @tiles[pusher].spot
+  claim result.line == line and is_measured_in(@desert, result)
 
   from = @tiles[pusher].spot
   heading = from.heading_to(spot)

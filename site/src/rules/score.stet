@@ -22,11 +22,41 @@ pub table Verdict | label: Str | stars: Int {
 pub data Timing { beat: Int, rings_at: Millis? }
 
 pub fn timings(layout: Layout, run: Run) -> List<Timing> {
+  require run.fates.size == layout.tiles.size
+  claim result.size == layout.desert.gongs.size
+  claim every gong, timing in result { timing.beat == layout.desert.gongs[gong].beat }
+
+  // A gong rings only when a tile falls on it, and no later than the first one does.
+  claim every gong, timing in result {
+    if timing.rings_at is some(time) {
+      any index in 0..layout.tiles.size {
+        lands_on(layout, index, gong)
+          and run.fates[index] is :falls(fall)
+          and time == fall + strike_delay
+      }
+    }
+  }
+
+  claim every gong, timing in result {
+    every index in 0..layout.tiles.size {
+      if lands_on(layout, index, gong) and run.fates[index] is :falls(fall) {
+        timing.rings_at is some(time) and time <= fall + strike_delay
+      }
+    }
+  }
+
   gongs = layout.desert.gongs
   List.filled_by(gongs.size, gong => Timing {
     beat: gongs[gong].beat,
     rings_at: ring_time(layout.tiles, run.fates, gong),
   })
+}
+
+// This goes by where the tiles stand, and not by what each has noted.
+pub spec fn lands_on(layout: Layout, index: Int, gong: Int) -> Bool {
+  pusher = layout.tiles[index].pusher else return false
+  (from, spot) = (layout.tiles[pusher].spot, layout.tiles[index].spot)
+  layout.desert.gong_struck_from(spot, from.heading_to(spot)) == gong
 }
 
 // A gong rings once, for the first tile that falls on it.

@@ -10,6 +10,20 @@ expect origin.heading_to(Spot { x: 0, y: 9 }) == 90
 expect origin.moved(-30, 20) == Spot { x: 17, y: -10 }
 expect turn(170, -170) == 20 and turn(-170, 170) == -20
 
+test "headings go clockwise from east, to the nearest degree" {
+  places = [(9, 0), (4, 3), (-3, 4), (-9, 0), (-4, -3), (0, -9), (3, -4)]
+  expect places.map(((x, y)) => origin.heading_to(Spot { x, y }))
+    == [0, 37, 127, 180, -143, -90, -53]
+}
+
+test "a move goes the way that it was asked to, and as far" {
+  for heading in -179..=180 {
+    there = origin.moved(heading, 500)
+    expect origin.heading_to(there) == heading
+    expect origin.is_within(501, there) and not origin.is_within(499, there)
+  }
+}
+
 test "gaps cross only where they pass over each other" {
   expect gap(0, 0, 18, 0).crosses(gap(9, -9, 9, 9))
   expect not gap(0, 0, 18, 0).crosses(gap(9, 1, 9, 19))
@@ -25,4 +39,20 @@ test "the gaps at a fork or a bend don't cross" {
 test "a line through the middle of a tile crosses just one of its gaps" {
   through = each(gap(18, -11, 18, 11), gap(18, 11, 18, -11))
   expect through.crosses(gap(0, 0, 18, 0)) != through.crosses(gap(18, 0, 36, 0))
+}
+
+// This solves for where the two lines meet, as a fraction of the way along each gap.
+test "on a small grid, gaps cross if they meet between their ends, and never if they don't meet" {
+  gaps = List.filled_by(256, n => gap(n % 4, n / 4 % 4, n / 16 % 4, n / 64))
+  for one in gaps {
+    for other in gaps {
+      (east, south) = (one.to.x - one.from.x, one.to.y - one.from.y)
+      (other_east, other_south) = (other.to.x - other.from.x, other.to.y - other.from.y)
+      (x, y) = (other.from.x - one.from.x, other.from.y - one.from.y)
+      whole = F64(east * other_south - south * other_east)
+      fractions = [F64(x * other_south - y * other_east) / whole, F64(x * south - y * east) / whole]
+      if fractions.all(along => 0.0 < along < 1.0) { expect one.crosses(other) }
+      if not fractions.all(along => 0.0 <= along <= 1.0) { expect not one.crosses(other) }
+    }
+  }
 }

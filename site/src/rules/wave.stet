@@ -68,7 +68,7 @@ pub fn topple(tiles: [Tile]) -> Run {
 }
 
 // When a wave comes to a tile, given the falls that are known so far.
-fn arrival(tiles: [Tile], fates: [Fate], index: Int) -> Millis? {
+pub fn arrival(tiles: [Tile], fates: [Fate], index: Int) -> Millis? {
   pusher = tiles[index].pusher else return 0
   if is_after_sharp_bend(tiles, index) { return none }
   (try fates[pusher].fall_time()) + tiles[index].delay
