@@ -2,7 +2,7 @@
 import extra/undo
 import widgets/toasts
 
-import ../rules/layout { Layout }
+import ../rules/draft { Draft }
 import ../rules/notation
 import ../rules/puzzle { DesertNumber, generate }
 import ../rules/spot { Spot }
@@ -15,11 +15,7 @@ import ./saves
 
 pub type Tool = draw | lift
 
-// `tip` is the tile that was last laid or chosen, which a press on bare sand goes on from.
-data Draft { layout: Layout, tip: Int }
 data Drag { stroke: Stroke, before: Draft }
-
-fn Draft.new(start: Layout) -> Draft { Draft { layout: start, tip: start.newest() } }
 
 pub var number: DesertNumber = address.number
 pub var puzzle = generate(@number)
@@ -28,9 +24,6 @@ var history = undo.History<Draft>.new(max_steps: 200)
 var drag: Drag? = none
 pub var tool = Tool.draw
 pub var shows_mirage = false
-
-// A layout that came in a link, which earns no stars as it stands.
-var gift: Layout? = none
 
 pub live layout = @draft.layout
 pub live tip = @draft.tip
@@ -78,8 +71,7 @@ fn receive(tiles: Str) {
   if shared == @layout { return }
   prepare_to_edit()
   @history.record(@draft)
-  @draft = Draft(shared)
-  @gift = shared
+  @draft.receive(shared)
   toasts.show(
     "Someone set this run up for you. Push it, or Undo to get your own tiles back.",
     duration: 10s,
@@ -89,7 +81,7 @@ fn receive(tiles: Str) {
 task award_stars {
   run while @is_over
 
-  if @gift != @layout { saves.keep_stars(@number, @stars) }
+  if not @draft.is_gift() { saves.keep_stars(@number, @draft, @stars) }
 }
 
 pub fn choose(chosen: Tool) { @tool = chosen }
@@ -170,19 +162,27 @@ pub fn lift(index: Int) {
 pub fn clear() { lift(0) }
 
 fn keep_change(before: Draft) {
-  if before.layout == @layout { return }
+  if not @draft.adopt_if_changed(before.layout) { return }
   @history.record(before)
   save()
 }
 
-fn save() { saves.keep_layout(@number, @layout) }
+fn save() { saves.keep_layout(@number, @draft) }
 
 pub fn go_back() {
   prepare_to_edit()
-  if @history.undo(edit @draft) { save() }
+  before = copy @draft
+  if @history.undo(edit @draft) { save_step(before) }
 }
 
 pub fn go_forward() {
   prepare_to_edit()
-  if @history.redo(edit @draft) { save() }
+  before = copy @draft
+  if @history.redo(edit @draft) { save_step(before) }
+}
+
+// A step to or from a link changes nothing of the player's, so it mustn't replace another tab's
+// save.
+fn save_step(before: Draft) {
+  if @draft.own_layout() != before.own_layout() { save() }
 }

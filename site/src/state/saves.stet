@@ -3,6 +3,7 @@ import json { Json }
 import storage
 
 import ../rules/desert { Desert }
+import ../rules/draft { Draft }
 import ../rules/layout { Layout }
 import ../rules/notation
 
@@ -17,12 +18,15 @@ pub fn layout_in(number: Int, desert: Desert) -> Layout {
 
 pub fn best_stars(number: Int) -> Int { @deserts.value.get(number)?.stars else 0 }
 
-pub fn keep_layout(number: Int, layout: Layout) {
-  tiles = notation.write(layout)
+// This takes the whole Draft, so that no caller can save a run from a link by mistake.
+pub fn keep_layout(number: Int, played: Draft) {
+  tiles = notation.write(played.own_layout())
   @deserts.change(all => all.get_or_insert(number, Progress {}).tiles = copy tiles)
 }
 
-pub fn keep_stars(number: Int, stars: Int) {
+pub fn keep_stars(number: Int, played: Draft, stars: Int) {
+  proved require not played.is_gift()
+
   @deserts.change(all => {
     edit progress = all.get_or_insert(number, Progress {})
     progress.stars = max(progress.stars, stars)

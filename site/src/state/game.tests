@@ -1,0 +1,164 @@
+import random
+import test_tabs { BrowserTab, css, open_tab }
+
+import ../player { dominoes, draw, play_to_end, pull }
+
+with test_tabs
+
+// Runs of two and of three tiles.
+const link = "/?desert=1#AAApHg"
+const other_link = "/?desert=1#AAAqFQABKhU"
+
+fn stand_tiles(tab: BrowserTab, count: Int) {
+  for _ in 0..count { tab.press("up") }
+}
+
+// The player has five tiles of their own, and has just opened a link.
+fn open_link_over_own_tiles() -> BrowserTab {
+  tab = open_tab("/")
+  stand_tiles(tab, 4)
+  tab.visit(link)
+  tab
+}
+
+test "Undo and then Redo don't save a link's run over the player's own" {
+  tab = open_link_over_own_tiles()
+  tab.click("Undo")
+  tab.click("Redo")
+  expect dominoes(tab) == 2
+  tab.reload()
+  expect dominoes(tab) == 5
+}
+
+test "going back from a second link to the first doesn't save it" {
+  tab = open_link_over_own_tiles()
+  tab.visit(other_link)
+  tab.click("Undo")
+  expect dominoes(tab) == 2
+  tab.reload()
+  expect dominoes(tab) == 5
+}
+
+test "a change makes a link's run the player's own, unless it's undone" {
+  tab = open_link_over_own_tiles()
+  stand_tiles(tab, 1)
+  is_undone = each(false, true)
+  if is_undone { tab.click("Undo") }
+  tab.reload()
+  expect dominoes(tab) == if is_undone { 5 } else { 3 }
+}
+
+test "a link's solution earns no stars after a second link, but does once it's changed" {
+  set_time_limit(120s)
+  tab = open_tab("/?desert=1#{notation.write(generate(1).solution)}")
+  tab.visit(link)
+  tab.click("Undo")
+  play_to_end(tab)
+  expect tab.is_visible("Perfect time!") and tab.name_of(css(".picker .stars")) == "0 of 3 stars"
+
+  // This forks from the first tile.
+  for key in ["]", "right"] { tab.press(key) }
+  play_to_end(tab)
+  expect tab.name_of(css(".picker .stars")) == "3 of 3 stars"
+}
+
+test "a press that lays nothing, or a canceled drag, doesn't make a link's run the player's own" {
+  tab = open_link_over_own_tiles()
+  draw(tab, [(111, 297)])
+  pull(tab, [(111, 297), (294, 350)])
+  expect dominoes(tab) > 5
+  tab.press("escape")
+  tab.pointer_up()
+  tab.click("Undo")
+  tab.click("Redo")
+  expect dominoes(tab) == 2
+  tab.reload()
+  expect dominoes(tab) == 5
+}
+
+test "if two tabs change the same desert, the later change is kept" {
+  (one, other) = (open_tab("/"), open_tab("/"))
+  stand_tiles(one, 4)
+  stand_tiles(other, 2)
+  one.reload()
+  expect dominoes(one) == 3
+}
+
+test "stepping to and from a link leaves what another tab has saved" {
+  one = open_link_over_own_tiles()
+  stand_tiles(open_tab("/"), 3)
+  one.click("Undo")
+  one.click("Redo")
+  one.reload()
+  expect dominoes(one) == 8
+}
+
+type Step = stand | pick_up | undo | redo | open_link | open_other_link | reload
+
+// A plain model keeps a list of these. Its keys go only straight ahead, as `link` does, so a layout
+// is known by its size and by whether its second tile is that of `other_link`.
+data Line { size: Int, is_other: Bool = false }
+data Version { shown: Line, own: Line }
+
+test "through any links, changes, Undo and Redo, the save has the player's own tiles" {
+  set_time_limit(120s)
+  var rng = random.new(each(0..5))
+  tab = open_tab("/")
+  var versions: List<Version> = [Version { shown: Line { size: 1 }, own: Line { size: 1 } }], at = 0
+  for _ in 0..30 {
+    Version { shown, own } = copy versions[at]
+    var next = Version { shown, own }
+    match Step.all[rng.below(Step.all.size)] {
+      :stand => {
+        tab.press("up")
+        next.shown.size += 1
+        next.own = next.shown
+      }
+      :pick_up => {
+        tab.press("down")
+        next.shown = Line {
+          size: max(shown.size - 1, 1),
+          is_other: shown.is_other and shown.size > 2,
+        }
+
+        next.own = next.shown
+      }
+      :undo => {
+        tab.press("ctrl+z")
+        at = max(at - 1, 0)
+      }
+      :redo => {
+        tab.press("ctrl+shift+z")
+        at = min(at + 1, versions.size - 1)
+      }
+      :open_link => {
+        tab.visit(link)
+        next.shown = Line { size: 2 }
+      }
+      :open_other_link => {
+        tab.visit(other_link)
+        next.shown = Line { size: 3, is_other: true }
+      }
+      :reload => {
+        tab.reload()
+        (versions, at) = ([Version { shown: own, own }], 0)
+      }
+    }
+
+    if next.shown != shown {
+      at += 1
+      versions.truncate(at)
+      versions.push(next)
+    }
+
+    expect dominoes(tab) == versions[at].shown.size
+    expect saved_size(tab) == versions[at].own.size
+  }
+}
+
+// Each tile but the first takes four bytes, in base 64.
+fn saved_size(tab: BrowserTab) -> Int {
+  saved = tab.stored(:local, "deserts") else return 1
+  (_, some(rest)) = saved.cut_text(`"tiles":"`) else panic("the save has no tiles")
+  1 + rest.cut('"').0.size * 3 / 16
+}
