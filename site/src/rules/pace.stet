@@ -29,4 +29,11 @@ pub proof fn uphill_is_slower(distance: Int, rise: Int, greater_rise: Int) {
   claim if greater_rise > 0 { delay(distance, rise) < delay(distance, greater_rise) }
 }
 
+pub proof fn a_descent_gives_back_a_third_at_most(distance: Int, rise: Int, drop: Int) {
+  require rise >= 0 and drop == -rise
+
+  spec level = delay(distance, 0)
+  claim 3 * (level - delay(distance, drop)) <= delay(distance, rise) - level
+}
+
 pub fn is_sharp(from: Heading, to: Heading) -> Bool { turn(from, to).abs() > sharpest_bend }

@@ -106,7 +106,20 @@ pub fn Timing.beat_rung(self) -> Text? {
 pub fn Timing.has_rung(self, now: Millis) -> Bool { @rings_at is some(time) and time <= now }
 
 // A run is only as good as its worst gong.
-pub fn stars(all: [Timing]) -> Int { all.map(timing => timing.verdict().stars).min() else 0 }
+pub fn stars(all: [Timing]) -> Int {
+  claim 0 <= result <= 3
+  claim if not all.is_empty() {
+    (result >= 1) == (every timing in all { timing.rings_at is not none })
+      and (result >= 2) == (every timing in all { rings_within(timing, 150) })
+      and (result == 3) == (every timing in all { rings_within(timing, 60) })
+  }
+
+  all.map(timing => timing.verdict().stars).min() else 0
+}
+
+pub spec fn rings_within(timing: Timing, margin: Millis) -> Bool {
+  timing.rings_at is some(time) and -margin <= time - 600 * timing.beat <= margin
+}
 
 // A run lasts until a beat after its last fall, which gives the last gong time to be heard.
 pub fn duration(run: Run) -> Millis {

@@ -11,6 +11,8 @@ pub fn count(layout: Layout, run: Run, now: Millis) -> Tally {
   require run.fates.size == layout.tiles.size
   claim result.standing + result.fallen + result.boxed == layout.desert.tile_count
   claim result.standing >= 0 and result.fallen >= 0 and result.boxed >= 0
+  claim result.boxed == layout.boxed
+  claim result.fallen == run.fates.count(fate => fate is :falls(time) and time <= now)
 
   Tally {
     standing: run.fates.count(fate => not has_fallen(fate, now)),

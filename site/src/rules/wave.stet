@@ -25,6 +25,7 @@ data Front { tile: Int, time: Millis }
 
 pub fn topple(tiles: [Tile]) -> Run {
   proved require are_linked(tiles)
+  claim terminates
   claim result.fates.size == tiles.size
 
   // No tile falls twice.
@@ -46,8 +47,17 @@ pub fn topple(tiles: [Tile]) -> Run {
     (result.fates[index] is :blocked(_)) == is_beaten(tiles, result.fates, index)
   }
 
+  // Whatever their times and ages, two waves never both get through a crossing, or both stop at it.
+  claim every index, tile in tiles {
+    if tile.rival is some(rival) and result.fates[index] != :unreached {
+      (result.fates[index] is :falls(_)) != (result.fates[rival] is :falls(_))
+    }
+  }
+
   var fates = List.filled(tiles.size, Fate.unreached), falls = List<Int>()
   loop {
+    decreases fates.count(fate => fate == :unreached)
+
     // Tiles are settled in the order that waves come to them, so a settled fate is final.
     invariant every index in 0..tiles.size {
       if fates[index].arrival() is some(time) {
