@@ -34,3 +34,12 @@ test "sixteen level tiles ring a gong on the second beat, and a later line chang
   expect layout.tiles.count(tile => tile.gong == 0) == 2 and run.falls.size == layout.tiles.size
   expect timings(layout, run) == [second_beat(1200), Timing { beat: 5, rings_at: none }]
 }
+
+test "a run lasts until a beat after its last fall" {
+  run = Run {
+    fates: [:falls(0), :falls(200), :falls(75), :blocked(900), :unreached],
+    falls: [0, 2, 1],
+  }
+
+  expect duration(run) == 800
+}

@@ -1,5 +1,5 @@
 import ./desert { Gong, Rock }
-import ./samples { at, draw, level_desert }
+import ./samples { at, by_hand, draw, level_desert }
 import ./tile { is_after_sharp_bend }
 import ./wave
 
@@ -38,6 +38,41 @@ test "a fork works whichever way it's pulled" {
   expect wave.topple(layout.tiles).falls.size == layout.tiles.size
 }
 
+// The pointer is behind the line, which would turn straight back if it weren't steered.
+test "a drag's first five tiles are steered, and its sixth isn't" {
+  (laid, bends) = each((0, 0), (4, 0), (5, 1))
+  var layout = Layout(level_desert(tile_count: laid + 2))
+  draw(edit layout, 0, [at(120 + 18 * laid, 300), at(60, 500)])
+  expect layout.boxed == 0 and sharp_bends(layout) == bends
+}
+
+test "a drag that backs up into its first five tiles is steered again" {
+  var layout = Layout(level_desert())
+  draw(edit layout, 0, [at(228, 300), at(136, 300)])
+  expect layout.tiles.size == 3
+  layout.lift(0)
+  draw(edit layout, 0, [at(228, 300), at(136, 300), at(136, 500)])
+  expect layout.tiles.size > 10 and sharp_bends(layout) == 0
+}
+
+test "a swerve round a rock doesn't make a gentle turn sharp" {
+  var layout = Layout(level_desert(rocks: [Rock { spot: at(120, 305), radius: 10 }]))
+  var stroke = Stroke { tip: 0 }
+  expect layout.can_stand(0, at(100, 300).moved(72, spacing))
+  _ = stroke.step(edit layout, 36)
+  expect sharp_bends(layout) == 0
+}
+
+test "a line can loop round and cross itself, and its wave stops there" {
+  var layout = Layout(level_desert())
+  circle = List.filled_by(28, step => at(400, 240).moved(90 - 10 * step, 60))
+  draw(edit layout, 0, by_hand([at(100, 300)] + circle + [at(340, 400)]))
+  crossing = indexes(layout.tiles).filter(index => layout.tiles[index].rival is not none)
+  expect layout.line_count() == 1 and crossing.size == 2
+  fates = wave.topple(layout.tiles).fates
+  expect fates[crossing[0]] is :falls(_) and fates[crossing[1]] is :blocked(_)
+}
+
 test "a line threads through another, wherever it meets it" {
   var layout = Layout(level_desert())
   draw(edit layout, 0, [at(700, 300)])
@@ -55,6 +90,14 @@ test "dragging back along a line picks it up, as far as a fork" {
   size = layout.tiles.size
   draw(edit layout, 7, [at(172, 300), at(154, 300)])
   expect layout.tiles.size == size - 3
+}
+
+test "a pointer that jumps back past a fork leaves the fork standing" {
+  var layout = straight()
+  draw(edit layout, 7, [at(280, 400)])
+  fork_end = layout.tiles[layout.newest()].spot
+  draw(edit layout, 10, [at(190, 300)])
+  expect layout.tiles.any(tile => tile.spot == fork_end)
 }
 
 test "a pointer on a gong's rim leads the line onto the gong, and no further" {

@@ -29,3 +29,19 @@ test "there's no forecast if a rock is in the way, or the tiles would run out" {
   )
   expect forecast(Layout(desert), 0, 1) is none
 }
+
+test "there's no forecast from the middle of a line, or for a gong that another line has" {
+  var layout = Layout(level_desert(gongs: gongs))
+  draw(edit layout, 0, [at(544, 300)])
+  expect forecasts(layout, 3).is_empty()
+  draw(edit layout, 3, [at(240, 250)])
+  expect forecast(layout, layout.newest(), 1) is not none
+  expect forecasts(layout, layout.newest()).map(found => found.gong) == [at(300, 99)]
+}
+
+test "there's no forecast beyond a sharp bend" {
+  var layout = Layout(level_desert(gongs: gongs))
+  (spot, count) = each((at(115, 310), 2), (at(110, 315), 0))
+  expect layout.stand(0, spot)
+  expect forecasts(layout, 1).size == count
+}
