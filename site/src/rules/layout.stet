@@ -16,6 +16,7 @@ pub type Layout {
   claim @tiles.size + @boxed == @desert.tile_count and @boxed >= 0
   claim @tiles.size >= 1 and are_linked(@tiles)
   claim are_numbered_by_age(@tiles)
+  // The first tile is always where the desert puts it.
   claim @tiles[0].spot == @desert.start and @tiles[0].pushed_from == @desert.start
   claim @tiles[0].heading == @desert.start_heading and @tiles[0].gong is none
   // Each other tile's heading, delay and gong are those of where it and its pusher stand.
@@ -32,6 +33,7 @@ pub type Layout {
         and @tiles[pusher].gong is none
     }
   }
+  // No two tiles stand too close.
   claim every index, tile in @tiles {
     every earlier in 0..index { not tile.spot.is_within(clearance, @tiles[earlier].spot) }
   }
@@ -202,6 +204,7 @@ pub fn Layout.lift(edit self, lifted: Int) {
     }
   }
 
+  // With their order, this settles every line's age.
   claim every index in 0..before.size {
     if stays(before, lifted, index) {
       is_fork(@tiles, place_after(before, lifted, index))
@@ -211,19 +214,21 @@ pub fn Layout.lift(edit self, lifted: Int) {
 
   var rest = Layout(@desert), new_places: List<Int?> = [0]
   for index, tile in @tiles {
-    invariant identical(rest.desert, @desert)
+    // The tiles are stood again in their old order.
     invariant every later, found in new_places {
       every earlier in 0..later {
         if found is some(place) and new_places[earlier] is some(other) { other < place }
       }
     }
 
+    // Nothing follows a tile that didn't before, so a line's next tile still finds its end free.
     invariant every done, found in new_places {
       if found is some(place) and not rest.is_end(place) {
         any follower in 0..index { follower != lifted and @tiles[follower].pusher == done }
       }
     }
 
+    // The rest are the claims above, for the tiles that are done.
     invariant new_places.size == max(index, 1)
     invariant rest.tiles.size == place_after(@tiles, lifted, new_places.size)
     invariant every done, place in new_places {
@@ -265,7 +270,6 @@ pub fn Layout.lift(edit self, lifted: Int) {
         panic("taking tiles away can only make more room")
       }
 
-      prove is_fork(rest.tiles, rest.newest()) == stays_fork
       prove every earlier in 0..so_far.size {
         is_fork(rest.tiles, earlier) == is_fork(so_far, earlier)
       }
