@@ -29,23 +29,29 @@ It's written in Stet, whose pages are experimental. It has been tried only in Ch
 
 ## The rules, and how they're checked
 
-These are **proved**, for every call that returns. That no call panics or runs forever is only tested.
+These are **proved**, for every call that returns. Working out a run is proved to end. That other calls do, and that none panics, is only tested.
 
-| Rule | In site/src/rules |
-|-|-|
-| Tiles standing, fallen and boxed add up to the starting count at every moment, and none of the three is negative. | layout.stet, tally.stet |
-| No tile falls twice in a run, and a fallen tile stays down for the rest of it. | wave.stet, tally.stet |
-| When two waves reach a crossing, the earlier passes and the later stops. A tie goes to the line with the lower number. Numbering the lines by age is only tested. | wave.stet |
-| A layout records every crossing that the geometry finds, and no others. The geometry itself is only tested. | layout.stet |
-| After the first, a tile falls only once the one before it has, and never round a sharp bend. Away from a crossing, nothing else stops a wave. | wave.stet |
-| The steeper a climb, the slower the wave. Measuring the climb on the dunes is only tested. | pace.stet |
-| A gong rings for the first tile that falls on it, and is silent if none does. Finding which tiles land on it is only tested. | score.stet |
+| Rule | Where the proof stops, and tests take over | In site/src/rules |
+|-|-|-|
+| Tiles standing, fallen and boxed add up to the starting count at every moment, and none of the three is negative. The fallen are those whose time has come. | Showing the counts. | layout.stet, tally.stet |
+| No tile falls twice in a run, and a fallen tile stays down for the rest of it. | Drawing the falls. | wave.stet, tally.stet |
+| When two waves reach a crossing, the earlier passes and the later stops. A tie goes to the line that was begun first. They never both pass, or both stop. | Whether two stretches of sand cross. | laws.stet, wave.stet |
+| A line keeps its age when it's carried on, and a fork is newer than every line before it. | Telling that a tile is the end of a line, and keeping ages in a save or a link. | layout.stet |
+| Picking up takes a tile and all that it leads to, but never the first. The rest stay where they were. Lines keep their order of age, except that a fork left as the only way on joins its parent. | Which tile a press or a drag picks up. | layout.stet |
+| After the first, a tile falls only once the one before it has, and never if the places where they stand make a bend of over 40°. Away from a crossing, nothing else stops a wave. | Measuring the direction between two places, in whole degrees. | laws.stet, wave.stet |
+| The time from one tile to the next comes from the distance and the climb between their places. The steeper a climb, the slower the wave, and going down gives back at most a third. | Measuring the distance, and the climb on the dunes. | laws.stet, pace.stet |
+| A gong rings for the first tile that falls on it from where it stands, and is silent if none does. A line ends at its gong. | Working out the point where a tile's top lands. | score.stet, desert.stet, layout.stet |
+| A run gets a star exactly when every gong rings, two when all are within a quarter of a beat, and three within a tenth. | Keeping a desert's best. | score.stet |
+| Opening links sets your own tiles aside unchanged, and no stars are saved while they're set aside. | That the page saves those tiles, and goes on setting them aside until you make a change, through Undo and Redo. | draft.stet, ../state/saves.stet |
+
+One thing is **checked on every call**: picking up stands the remaining tiles again, and panics if one doesn't fit. No test has made that happen.
 
 These are **only tested**:
 
 - Each of the 999 deserts has a three-star solution that fits its box.
-- How a drag becomes tiles, what picking up removes, the forecasts, the verdicts and the stars.
-- A save or a link reads back as the same layout, and one that breaks the rules is refused.
+- All 999 stay as they were published: the start, the box, the gongs, the rocks, and the height of the sand at 99 places.
+- How a drag becomes tiles, that a tile which fits is accepted, the forecasts, and whether a miss is called early or late.
+- A save or a link reads back as the same layout, one from the first version still plays, and one that breaks the rules is refused.
 - What the page draws and does, including interrupted drags, two tabs and a phone's screen.
 
 The list of sounds in a run is tested, but nobody has listened to them.
@@ -54,6 +60,6 @@ The list of sounds in a run is tested, but nobody has listened to them.
 
 In site/src, rules/ has the game, with no vars or views. drawing/ works out the shapes of dunes and tiles, sound/ makes the sounds, state/ has the vars, and views/ has the markup.
 
-Saves and links name a desert by its number, so a change to how deserts are made (rules/puzzle.stet, rules/dunes.stet) would spoil them.
+Saves and links name a desert by its number, so a change to how deserts are made (rules/puzzle.stet, rules/dunes.stet) would spoil them. Fingerprints in rules/puzzle.tests guard against that.
 
 The page uses Stet's look, data table, undo, icons, dialog, popover, shortcuts, toasts and tooltips. It leaves out extra/zoomable, which pans by dragging and by the arrow keys, since both of those lay tiles here. On a phone, the desert is turned upright instead.
