@@ -76,12 +76,12 @@ test "a press that lays nothing, or a canceled drag, doesn't make a link's run t
   expect dominoes(tab) == 5
 }
 
-test "if two tabs change the same desert, the later change is kept" {
+test "a tab that was left open builds on what another has saved" {
   (one, other) = (open_tab("/"), open_tab("/"))
   stand_tiles(one, 4)
   stand_tiles(other, 2)
   one.reload()
-  expect dominoes(one) == 3
+  expect dominoes(one) == 7
 }
 
 test "stepping to and from a link leaves what another tab has saved" {
