@@ -93,6 +93,54 @@ test "stepping to and from a link leaves what another tab has saved" {
   expect dominoes(one) == 8
 }
 
+test "a link's run stays when another tab saves, and Undo leads to what that tab saved" {
+  one = open_link_over_own_tiles()
+  stand_tiles(open_tab("/"), 3)
+  expect dominoes(one) == 2
+  for key in ["up", "ctrl+z"] { one.press(key) }
+  expect dominoes(one) == 2 and saved_size(one) == 8
+  one.click("Undo")
+  expect dominoes(one) == 8 and one.is_disabled("Undo")
+}
+
+test "a save in another desert leaves this tab's tiles and Undo, even if they couldn't be saved" {
+  (one, other) = (open_tab("/?desert=1"), open_tab("/?desert=2"))
+  stand_tiles(one, 1)
+  one.set_storage_full(each(false, true))
+  stand_tiles(one, 3)
+  one.set_storage_full(false)
+  stand_tiles(other, 2)
+  expect dominoes(one) == 5 and not one.is_disabled("Undo")
+}
+
+test "a drag goes on through another tab's save, unless that's of the same desert" {
+  (chosen, expected) = each((2, 11), (1, 3))
+  one = open_tab("/?desert=1")
+  stand_tiles(one, 1)
+  other = open_tab("/?desert={chosen}")
+  pull(one, [(111, 297), (294, 291)])
+  stand_tiles(other, 1)
+  one.pointer_up()
+  expect dominoes(one) == expected and saved_size(one) == expected
+}
+
+// Each of these keys stands or takes away one tile at most.
+test "whichever tab a key is pressed in, the save loses no tile that the key didn't take" {
+  set_time_limit(120s)
+  var rng = random.new(each(0..3))
+  tabs = [open_tab("/"), open_tab("/")]
+  keys = ["up", "up", "up", "down", "ctrl+z", "ctrl+shift+z"]
+  for _ in 0..10 {
+    tab = tabs[rng.below(tabs.size)]
+    for _ in 0..3 {
+      before = saved_size(tab)
+      tab.press(keys[rng.below(keys.size)])
+      expect (saved_size(tab) - before).abs() <= 1
+      expect dominoes(tab) == saved_size(tab)
+    }
+  }
+}
+
 type Step = stand | pick_up | undo | redo | open_link | open_other_link | reload
 
 // A plain model keeps a list of these. Its keys go only straight ahead, as `link` does, so a layout
