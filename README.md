@@ -25,7 +25,8 @@ It's written in Stet, whose pages are experimental. It has been tried only in Ch
 - A line keeps its age when it's carried on later. If picking up tiles leaves a fork as the only way on from a line, it becomes part of that line. If it leaves several, each keeps its own age.
 - A line ends at its gong, and a gong rings only for the first line to strike it.
 - The first tile comes out of the box too, and can't be picked up.
-- A run from a link earns no stars, and isn't saved over your own, until you change it. Undoing that change puts your own tiles back in the save. If two tabs change the same desert, the later change is the one that's kept.
+- A run from a link earns no stars, and isn't saved over your own, until you change it. Undoing that change puts your own tiles back in the save.
+- When one tab changes a desert, any other that has it open takes up those tiles, and forgets its steps of Undo.
 
 ## The rules, and how they're checked
 

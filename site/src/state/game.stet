@@ -3,6 +3,7 @@ import extra/undo
 import widgets/toasts
 
 import ../rules/draft { Draft }
+import ../rules/layout { Layout }
 import ../rules/notation
 import ../rules/puzzle { DesertNumber, generate }
 import ../rules/spot { Spot }
@@ -70,12 +71,31 @@ fn receive(tiles: Str) {
 
   if shared == @layout { return }
   prepare_to_edit()
-  @history.record(@draft)
-  @draft.receive(shared)
+  show_gift(shared)
   toasts.show(
     "Someone set this run up for you. Push it, or Undo to get your own tiles back.",
     duration: 10s,
   )
+}
+
+fn show_gift(gift: Layout) {
+  @history.record(@draft)
+  @draft.receive(gift)
+}
+
+// Once another tab has changed this desert, the tiles here are out of date, and so is every step of
+// Undo. Saving any of them would erase that tab's work.
+task follow_other_tabs {
+  restart on saves.outside_changes
+
+  saved = saves.newest_in(@number, @desert) else return
+  settled = copy (@drag?.before else @draft)
+  if saved == settled.own_layout() { return }
+  @drag = none
+  playback.stand_up()
+  @history.clear()
+  @draft = Draft(saved)
+  if settled.is_gift() { show_gift(settled.layout) }
 }
 
 task award_stars {

@@ -10,10 +10,22 @@ import ../rules/notation
 data Progress { tiles: Text = "", stars: Int = 0 }
 Progress is Json
 
-live deserts = storage.slot("deserts", Map<Int, Progress>())
+// How many times another tab has saved.
+pub var outside_changes = 0
+
+live deserts = storage.slot("deserts", Map<Int, Progress>(), on.outside_change: count_change())
+
+fn count_change() { @outside_changes += 1 }
 
 pub fn layout_in(number: Int, desert: Desert) -> Layout {
   notation.parse(desert, @deserts.value.get(number)?.tiles else "") else Layout(desert)
+}
+
+// The tiles that an open desert should catch up with. There are none if its save is gone or damaged,
+// or if this tab has tiles that it couldn't save.
+pub fn newest_in(number: Int, desert: Desert) -> Layout? {
+  if @deserts.has_failed { return none }
+  notation.parse(desert, (try @deserts.value.get(number)).tiles)
 }
 
 pub fn best_stars(number: Int) -> Int { @deserts.value.get(number)?.stars else 0 }
