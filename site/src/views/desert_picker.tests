@@ -1,3 +1,4 @@
+import codec
 import test_tabs { css, open_blank_tab, open_tab, wait }
 
 import ../player { counts, dominoes, draw, start }
@@ -52,7 +53,22 @@ test "two tabs that play different deserts keep each other's tiles" {
 
 test "a bad address or a damaged save opens the first desert, bare" {
   tab = open_blank_tab()
-  tab.store(:local, "deserts", each("nonsense", `{"1":{"tiles":"________"}}`))
+  tab.store(:local, "deserts", each("nonsense", `[[1,{"tiles":"________"}]]`))
   tab.visit("/?desert=0")
   expect tab.is_visible("Desert 1") and dominoes(tab) == 1
+}
+
+// The second entry would stand on top of the first, and the third follows it. The fourth is a fork.
+test "a save with a tile that doesn't fit keeps its other lines, and says so" {
+  tiles = codec.base64_url([0, 0, 42, 24, 0, 1, 24, 24, 0, 2, 42, 24, 0, 0, 37, 37])
+  tab = open_blank_tab()
+  tab.store(:local, "deserts", `[[1,{"tiles":"` + tiles + `"}]]`)
+  is_next_door = each(false, true)
+  tab.visit(if is_next_door { "/?desert=2" } else { "/?desert=1" })
+  if is_next_door {
+    expect tab.count(css(".toast")) == 0
+    tab.click("Previous desert")
+  }
+
+  expect dominoes(tab) == 3 and tab.has_text(css(".toast"), "couldn't be set up again")
 }
