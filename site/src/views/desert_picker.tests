@@ -1,7 +1,9 @@
 import codec
+import random
 import test_tabs { css, open_blank_tab, open_tab, wait }
 
 import ../player { counts, dominoes, draw, start }
+import ../rules/notation
 
 with test_tabs
 
@@ -71,4 +73,20 @@ test "a save with a tile that doesn't fit keeps its other lines, and says so" {
   }
 
   expect dominoes(tab) == 3 and tab.has_text(css(".toast"), "couldn't be set up again")
+}
+
+test "whichever tile of a save is damaged, it's as if that one had been picked up" {
+  set_time_limit(120s)
+  var rng = random.new(each(0..4)), layout = puzzle.generate(1).solution
+  var bytes = codec.from_base64_exact(notation.write(layout), codec.base64_url_safe)
+    else panic("a save is in base 64")
+  damaged = 1 + rng.below(layout.newest())
+  bytes[4 * (damaged - 1) + rng.below(4)] = 255
+  layout.lift(damaged)
+  tab = open_blank_tab()
+  tab.store(:local, "deserts", `[[1,{"tiles":"` + codec.base64_url(bytes) + `"}]]`)
+  tab.visit("/?desert=1")
+  expect dominoes(tab) == layout.tiles.size
+  tab.click("Copy a link to this run")
+  expect (tab.copied() else "").ends_with("#{notation.write(layout)}")
 }
