@@ -26,6 +26,7 @@ It's written in Stet, whose pages are experimental. It has been tried only in Ch
 - A line ends at its gong, and a gong rings only for the first line to strike it.
 - The first tile comes out of the box too, and can't be picked up.
 - A run from a link earns no stars, and isn't saved over your own, until you change it. Undoing that change puts your own tiles back in the save.
+- If a saved tile won't stand, the desert opens without it and those that it leads to, and says so. A link with such a tile is refused.
 - When one tab changes a desert, any other that has it open takes up those tiles, and forgets its steps of Undo.
 
 ## The rules, and how they're checked

@@ -283,6 +283,9 @@ pub fn Layout.lift(edit self, lifted: Int) {
   self = rest
 }
 
+// Makes each fork that's the only way on from its parent line a part of it, by lifting no tile.
+pub fn Layout.join_lone_forks(edit self) { @lift(@tiles.size) }
+
 // Whether a tile is still standing once `lifted` has been picked up.
 pub spec fn stays(tiles: [Tile], lifted: Int, index: Int) -> Bool {
   decreases max(index, 0)

@@ -28,21 +28,32 @@ pub fn write(layout: Layout) -> Text {
   codec.base64_url(bytes)
 }
 
-// Each tile is stood up by the usual rules, so no text can give a layout that breaks them.
+// Reads a text only if all of it can be set up.
 pub fn parse(desert: Desert, text: Str) -> Layout? {
-  bytes = try codec.from_base64_exact(text, codec.base64_url_safe)
-  var layout = Layout(desert), marked = List<Int>()
+  layout = salvage(desert, text)
+  if write(layout) == text { layout } else { none }
+}
+
+// Sets up as much of a text as it can, leaving out any tile that doesn't fit and those that it
+// leads to. Each is stood by the usual rules, so no text can give a layout that breaks them.
+pub fn salvage(desert: Desert, text: Str) -> Layout {
+  var layout = Layout(desert), places: List<Int?> = [0]
+  bytes = codec.from_base64_exact(text, codec.base64_url_safe) else return layout
   for entry in bytes.chunks(tile_size) {
-    [_, _, east, south] = entry else return none
-    word = Int(try entry.be16(0))
-    (pusher, is_marked) = (word % fork_mark, word >= fork_mark)
-    from = (try layout.tiles.get(pusher)).spot
-    spot = Spot { x: from.x + east - longest_gap, y: from.y + south - longest_gap }
-    if not layout.stand(pusher, spot, as_fork: is_marked) { return none }
-    if is_marked { marked.push(layout.newest()) }
+    if places.size == desert.tile_count { break }
+    places.push(stand_entry(edit layout, places, entry))
   }
 
-  // The only way on from a line is never a fork.
-  if not marked.all(index => layout.has_sibling(index)) { return none }
+  layout.join_lone_forks()
   layout
+}
+
+// Returns the tile's place in the layout. `places` has those of the tiles before it in the text.
+fn stand_entry(edit layout: Layout, places: [Int?], entry: [u8]) -> Int? {
+  [_, _, east, south] = entry else return none
+  word = Int(try entry.be16(0))
+  pusher = try (try places.get(word % fork_mark))
+  from = layout.tiles[pusher].spot
+  spot = Spot { x: from.x + east - longest_gap, y: from.y + south - longest_gap }
+  if layout.stand(pusher, spot, as_fork: word >= fork_mark) { layout.newest() } else { none }
 }

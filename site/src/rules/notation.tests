@@ -36,6 +36,11 @@ test "a link can't make a fork of the only way on from a line" {
   expect parse(level_desert(), codec.base64_url([128, 0, 42, 24])) is none
 }
 
+test "a fork that's all that can be salvaged of a way on joins its parent line" {
+  salvaged = salvage(level_desert(), codec.base64_url([128, 0, 42, 24, 0, 0, 24, 24]))
+  expect write(salvaged) == codec.base64_url([0, 0, 42, 24])
+}
+
 test "a layout with more tiles than the box holds is refused" {
   var layout = Layout(level_desert())
   draw(edit layout, 0, [at(300, 300)])

@@ -59,6 +59,14 @@ fn open(wanted: DesertNumber) {
   @shows_mirage = false
 }
 
+task report_damage {
+  restart on @number
+
+  if saves.is_damaged(@number, @desert) {
+    toasts.show("Some of the tiles that you saved here couldn't be set up again.", kind: :warning)
+  }
+}
+
 // The player's own tiles stay saved until they change this layout.
 fn receive(tiles: Str) {
   shared = notation.parse(@desert, tiles) else {

@@ -17,8 +17,14 @@ live deserts = storage.slot("deserts", Map<Int, Progress>(), on.outside_change: 
 
 fn count_change() { @outside_changes += 1 }
 
+fn tiles_in(number: Int) -> Text { @deserts.value.get(number)?.tiles else "" }
+
 pub fn layout_in(number: Int, desert: Desert) -> Layout {
-  notation.parse(desert, @deserts.value.get(number)?.tiles else "") else Layout(desert)
+  notation.salvage(desert, tiles_in(number))
+}
+
+pub fn is_damaged(number: Int, desert: Desert) -> Bool {
+  notation.parse(desert, tiles_in(number)) is none
 }
 
 // The tiles that an open desert should catch up with. There are none if its save is gone or damaged,
