@@ -148,6 +148,28 @@ test "a line that's carried on later still wins a tie" {
   expect fates[10] == :falls(395) and fates[6] == :blocked(395)
 }
 
+// The fork comes from the north, shares the stretch from x = 201 to 211, and leaves to the south.
+test "lines that change sides along a shared stretch make a crossing" {
+  var layout = Layout(level_desert())
+  for line in [
+    [
+      (118, 300), (136, 300), (154, 300), (172, 300), (190, 300), (211, 300), (226, 290),
+      (241, 280),
+    ],
+    [
+      (116, 290), (134, 286), (152, 286), (168, 286), (184, 290), (201, 300), (222, 300),
+      (239, 306),
+    ],
+  ] {
+    for step, (x, y) in line {
+      expect layout.stand(if step == 0 { 0 } else { layout.newest() }, at(x, y))
+    }
+  }
+
+  fates = wave.topple(layout.tiles).fates
+  expect fates[8] is :falls(_) and fates[15] is :blocked(_)
+}
+
 // A plain model of the README's rules for ages. It knows a tile by its spot, and a line by the step
 // at which it was begun.
 data ModelTile { spot: Spot, after: Spot?, begun_at: Int }
