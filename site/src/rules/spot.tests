@@ -56,3 +56,31 @@ test "on a small grid, gaps cross if they meet between their ends, and never if 
     }
   }
 }
+
+// The sides of every triangle on a grid of four by three, going each way round.
+fn triangles() -> List<List<Gap>> {
+  corners = List.filled_by(12, n => Spot { x: n % 4, y: n / 4 })
+  var found = List<List<Gap>>()
+  for first, a in corners {
+    for b in corners[first + 1..] {
+      for c in corners[first + 1..] {
+        if (b.x - a.x) * (c.y - a.y) == (b.y - a.y) * (c.x - a.x) { continue }
+        found.push([Gap { from: a, to: b }, Gap { from: b, to: c }, Gap { from: c, to: a }])
+      }
+    }
+  }
+
+  found
+}
+
+// A loop that goes into another has to come out again, so an odd count means that it slipped
+// through.
+test "however two loops touch or overlap, they cross an even number of times" {
+  loops = triangles()
+  for index, one in loops {
+    for other in loops[..index] {
+      if one.any(side => other.any(other_side => side.from == other_side.from)) { continue }
+      expect one.sum(side => other.count(other_side => side.crosses(other_side))) % 2 == 0
+    }
+  }
+}
