@@ -2,6 +2,7 @@
 
 // The x axis points east, and the y axis south.
 pub data Spot { x: Int, y: Int }
+Spot is Ordered
 
 // A direction, in degrees clockwise from east.
 pub type Heading = Int
@@ -55,7 +56,20 @@ fn Gap.joins(self, other: Gap) -> Bool {
   @from == other.from or @from == other.to or @to == other.from or @to == other.to
 }
 
+fn Gap.passes_through(self, spot: Spot) -> Bool {
+  (@to.x - @from.x) * (spot.y - @from.y) == (@to.y - @from.y) * (spot.x - @from.x)
+    and (@from < spot < @to or @to < spot < @from)
+}
+
+// Whether this goes the same way as `other`, exactly in line, and overlaps it from behind.
+fn Gap.runs_into(self, other: Gap) -> Bool {
+  @passes_through(other.from) and other.passes_through(@to)
+}
+
 // Gaps that share a tile, as they do along a line and at a fork, don't cross.
 pub fn Gap.crosses(self, other: Gap) -> Bool {
+  // Each counts as being on the other's left, at opposite ends of the overlap, so they change
+  // sides.
+  if @runs_into(other) or other.runs_into(self) { return true }
   @separates_ends_of(other) and other.separates_ends_of(self) and not @joins(other)
 }

@@ -50,6 +50,14 @@ test "on a small grid, gaps cross if they meet between their ends, and never if 
       (other_east, other_south) = (other.to.x - other.from.x, other.to.y - other.from.y)
       (x, y) = (other.from.x - one.from.x, other.from.y - one.from.y)
       whole = F64(east * other_south - south * other_east)
+      if whole == 0.0 and x * south == y * east {
+        // They're in line, so this goes by how far along the one the other's ends are.
+        (length, from) = (east * east + south * south, x * east + y * south)
+        to = from + other_east * east + other_south * south
+        expect one.crosses(other) == (0 < from < length < to or from < 0 < to < length)
+        continue
+      }
+
       fractions = [F64(x * other_south - y * other_east) / whole, F64(x * south - y * east) / whole]
       if fractions.all(along => 0.0 < along < 1.0) { expect one.crosses(other) }
       if not fractions.all(along => 0.0 <= along <= 1.0) { expect not one.crosses(other) }
