@@ -79,6 +79,10 @@ fn stars_for_tracing(number: DesertNumber) -> Int {
   score.stars(score.timings(layout, wave.topple(layout.tiles)))
 }
 
+test "a hand can trace a fork that leaves the inside of a curve" {
+  expect stars_for_tracing(108) >= 2
+}
+
 // A line trails the pointer and cuts its corners, so a traced solution can be a little off the
 // beat.
 test "a hand that traces the solution rings every gong, and nearly always on the beat" {
