@@ -1,4 +1,6 @@
-import ./desert { Gong, Rock }
+import random
+
+import ./desert { Desert, Gong, Rock }
 import ./samples { at, by_hand, draw, level_desert }
 import ./tile { is_after_sharp_bend }
 import ./wave
@@ -36,6 +38,23 @@ test "a fork works whichever way it's pulled" {
   draw(edit layout, 5, [target])
   expect layout.line_count() == 2 and layout.tiles[layout.newest()].spot.is_within(28, target)
   expect wave.topple(layout.tiles).falls.size == layout.tiles.size
+}
+
+test "a fork leaves the inside of a curve wherever there's room for a gentle one" (seed: Int) {
+  var rng = random.new(seed)
+  desert = Desert { ..level_desert(), start: at(500, 300), start_heading: rng.between(-179, 180) }
+  side = if rng.chance(0.5) { 1 } else { -1 }
+  var layout = Layout(desert)
+  expect layout.stand(0, desert.start.moved(desert.start_heading + side * rng.below(22), spacing))
+
+  has_room = List.filled_by(49 * 49, n => at(476 + n % 49, 276 + n / 49)).any(spot => {
+    bend = side * turn(desert.start_heading, desert.start.heading_to(spot))
+    0 <= bend <= 40 and layout.can_stand(0, spot)
+  })
+
+  draw(edit layout, 0, [desert.start.moved(desert.start_heading + side * 60, 100)])
+  if has_room { expect layout.line_count() == 2 }
+  expect sharp_bends(layout) == 0
 }
 
 // The pointer is behind the line, which would turn straight back if it weren't steered.
