@@ -20,7 +20,7 @@ It's written in Stet, whose pages are experimental. It has been tried only in Ch
 ## Where the brief was open
 
 - The push is beat 0, and a beat is 600 ms. That's eight tiles on level sand. Going down gives back at most a third of what the same climb costs.
-- A bend is sharp if a tile is turned more than 40° from the one before. A drag's first five tiles are steered to stay within that.
+- A bend is sharp if a tile is turned more than 40° from the one before. A drag's first five tiles are steered to stay within that, so no fork can leave the inside of a very tight curve.
 - A wave reaches a crossing when it would strike the first tile beyond it. Lines that go the same way along exactly the same stretch cross there. A line can cross itself, but a third line can't use a crossing.
 - A line keeps its age when it's carried on later. If picking up tiles leaves a fork as the only way on from a line, it becomes part of that line. If it leaves several, each keeps its own age.
 - A line ends at its gong, and a gong rings only for the first line to strike it.

@@ -80,7 +80,7 @@ fn stars_for_tracing(number: DesertNumber) -> Int {
 }
 
 test "a hand can trace a fork that leaves the inside of a curve" {
-  expect stars_for_tracing(108) >= 2
+  expect stars_for_tracing(each(108, 423, 903)) >= 2
 }
 
 // A line trails the pointer and cuts its corners, so a traced solution can be a little off the

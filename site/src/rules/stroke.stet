@@ -1,6 +1,6 @@
 // Turns the path of a pointer into a line of tiles.
 import ./desert { gong_radius }
-import ./layout { Layout }
+import ./layout { Layout, longest_gap }
 import ./pace { is_sharp, spacing }
 import ./spot { Heading, Spot, rounded, turn }
 import ./tile { indexes }
@@ -14,8 +14,9 @@ const eased_turn = 36
 
 // Where a tile won't fit, these swerves and gaps are tried in turn. That's how a line threads
 // between the tiles of another, or slides past a rock.
-const swerves = [0, 9, -9, 18, -18, 27, -27, 36, -36]
+const swerves = [0, 9, -9, 18, -18, 27, -27, widest_swerve, -widest_swerve]
 const gaps = [spacing, 21, 15, 24, 12]
+const widest_swerve = 36
 
 // A pointer that comes this near one of the last few tiles is backing up. A loop has more tiles
 // than this, so closing one isn't mistaken for that.
@@ -63,23 +64,45 @@ fn Stroke.heading_for(self, layout: Layout, target: Spot) -> Heading {
 
 // Stands one tile, as nearly in this direction as there's room for. It returns false if it can't.
 pub fn Stroke.step(edit self, edit layout: Layout, heading: Heading) -> Bool {
-  tip = layout.tiles[@tip]
-  is_meant_sharply = is_sharp(tip.heading, heading)
+  from = layout.tiles[@tip].spot
   for swerve in swerves {
     for gap in gaps {
-      spot = tip.spot.moved(heading + swerve, gap)
-
-      // A swerve mustn't spoil a line that was drawn well.
-      if is_sharp(tip.heading, tip.spot.heading_to(spot)) and not is_meant_sharply { continue }
-      if layout.stand(@tip, spot) {
-        @tip = layout.newest()
-        @laid += 1
-        return true
-      }
+      if @stand_at(edit layout, from.moved(heading + swerve, gap), heading) { return true }
     }
   }
 
+  // A fork on the inside of a curve may have room at just a spot or two, which those can miss.
+  for spot in spots_toward(from, heading) {
+    if @stand_at(edit layout, spot, heading) { return true }
+  }
+
   false
+}
+
+fn Stroke.stand_at(edit self, edit layout: Layout, spot: Spot, meant: Heading) -> Bool {
+  tip = layout.tiles[@tip]
+
+  // A swerve mustn't spoil a line that was drawn well.
+  is_spoiled = is_sharp(tip.heading, tip.spot.heading_to(spot)) and not is_sharp(tip.heading, meant)
+  if is_spoiled or not layout.stand(@tip, spot) { return false }
+  @tip = layout.newest()
+  @laid += 1
+  true
+}
+
+// Every spot that a tile could swerve to, with the straightest first.
+fn spots_toward(from: Spot, heading: Heading) -> List<Spot> {
+  var spots = List<(Int, Spot)>()
+  for x in from.x - longest_gap..=from.x + longest_gap {
+    for y in from.y - longest_gap..=from.y + longest_gap {
+      spot = Spot { x, y }
+      if not spot.is_within(longest_gap, from) { continue }
+      swerve = turn(heading, from.heading_to(spot)).abs()
+      if swerve <= widest_swerve { spots.push((swerve, spot)) }
+    }
+  }
+
+  spots.sorted().map(((_, spot)) => spot)
 }
 
 // This stops at a fork, so that backing up never takes another line with it.
