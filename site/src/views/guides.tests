@@ -14,6 +14,22 @@ test "a line is marked with its beats, and forecasts its gong" {
   expect tab.texts(css(".beat-mark")) == ["1", "2"]
 }
 
+test "a gong that a broken line leads to still has a forecast" {
+  tab = open_tab("/")
+  draw(tab, [start, (330, 100), (320, 200), gong_4])
+  expect tab.count(css(".sharp")) > 0
+  draw(tab, [start, (300, 400)])
+  expect tab.texts(css(".tag"))[0].starts_with("→ 3.")
+}
+
+test "a press on a gong's face makes its forecast come true, even with a tile beside it" {
+  tab = open_tab("/")
+  draw(tab, [start, (640, 258)])
+  forecast = tab.texts(css(".tag"))[0]
+  draw(tab, [(521, 245)])
+  expect tab.texts(css(".tag")) == [forecast.replace("→", "Will ring on")]
+}
+
 test "a drag says how many tiles are left" {
   tab = open_tab("/")
   pull(tab, [start, (294, 291)])
