@@ -32,6 +32,12 @@ pub fn pick(layout: Layout, pointer: Spot) -> Int? {
     .min_by(index => miss(layout, index, pointer))
 }
 
+// The tile that a drag goes on from, if it begins at `pointer` while `tip` is circled.
+pub fn origin(layout: Layout, tip: Int, pointer: Spot) -> Int? {
+  picked = pick(layout, pointer)
+  if layout.is_loose_end(tip) and picked is none { tip } else { picked }
+}
+
 // How far the pointer is from a tile. The end of a line counts as a little nearer, since someone
 // who only just missed it would otherwise fork the line, or shorten it.
 fn miss(layout: Layout, index: Int, pointer: Spot) -> Int {

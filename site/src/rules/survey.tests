@@ -1,3 +1,5 @@
+import random
+
 import ./desert { Gong, Rock }
 import ./samples { at, draw, level_desert }
 
@@ -44,4 +46,32 @@ test "there's no forecast beyond a sharp bend" {
   (spot, count) = each((at(115, 310), 2), (at(110, 315), 0))
   expect layout.stand(0, spot)
   expect forecasts(layout, 1).size == count
+}
+
+fn ring_times(layout: Layout) -> List<Int?> {
+  score.timings(layout, wave.topple(layout.tiles)).map(timing => timing.rings_at)
+}
+
+test "in any tangle, a press anywhere on a silent gong does just what was forecast" (seed: Int) {
+  near: List<Gong> = [Gong { spot: at(260, 220), beat: 2 }, Gong { spot: at(300, 380), beat: 3 }]
+  var rng = random.new(seed), layout = Layout(level_desert(gongs: near))
+  for _ in 0..5 {
+    var drag = Stroke { tip: rng.below(layout.tiles.size) }
+    for _ in 0..2 {
+      drag.follow(edit layout, near[rng.below(2)].spot.moved(rng.below(360), rng.below(120)))
+    }
+
+    if not layout.is_loose_end(drag.tip) { continue }
+    shown = forecasts(layout, drag.tip)
+    for index, gong in near {
+      if ring_times(layout)[index] is not none { continue }
+      pointer = gong.spot.moved(rng.below(360), rng.below(22))
+      var pressed = copy layout
+      from = stroke.origin(layout, drag.tip, pointer) else panic("the press was ignored")
+      draw(edit pressed, from, [pointer, pointer])
+      expect pressed.tiles.size >= layout.tiles.size
+      expect ring_times(pressed)[index]
+        == shown.first_where(found => found.gong == gong.spot)?.timing.rings_at
+    }
+  }
 }

@@ -8,7 +8,7 @@ import ../rules/notation
 import ../rules/puzzle { DesertNumber, generate }
 import ../rules/spot { Spot }
 import ../rules/score
-import ../rules/stroke { Stroke, pick }
+import ../rules/stroke { Stroke, origin, pick }
 import ../rules/wave
 import ./address
 import ./playback
@@ -130,9 +130,7 @@ pub fn press(spot: Spot) {
   if was_pushed and picked is none { return }
   match @tool {
     :lift => if picked is some(index) { lift(index) }
-    :draw => if picked is not none or @layout.is_loose_end(@tip) {
-      begin_drag(picked else @tip, spot)
-    }
+    :draw => if origin(@layout, @tip, spot) is some(from) { begin_drag(from, spot) }
   }
 }
 
