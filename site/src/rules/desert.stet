@@ -36,6 +36,10 @@ pub fn Desert.has_sand_at(self, spot: Spot) -> Bool {
     and not @gongs.any(gong => spot.is_within(gong_radius + solid_margin, gong.spot))
 }
 
+pub fn Desert.has_gong_at(self, spot: Spot) -> Bool {
+  @gongs.any(gong => spot.is_within(gong_radius, gong.spot))
+}
+
 pub fn Desert.delay(self, from: Spot, to: Spot) -> Delay {
   pace.delay(rounded(from.distance_to(to)), @dunes.rise(from, to))
 }

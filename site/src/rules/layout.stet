@@ -87,8 +87,6 @@ pub fn Layout.has_sibling(self, index: Int, apart_from: Int? = none) -> Bool {
   false
 }
 
-pub fn Layout.has_line_to(self, gong: Int) -> Bool { @tiles.any(tile => tile.gong == gong) }
-
 // Takes a tile from the box and stands it at `spot`, where `pusher` will knock it over. It returns
 // false if the box is empty or the tile won't fit.
 //

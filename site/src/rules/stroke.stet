@@ -35,7 +35,8 @@ pub fn pick(layout: Layout, pointer: Spot) -> Int? {
 // The tile that a drag goes on from, if it begins at `pointer` while `tip` is circled.
 pub fn origin(layout: Layout, tip: Int, pointer: Spot) -> Int? {
   picked = pick(layout, pointer)
-  if layout.is_loose_end(tip) and picked is none { tip } else { picked }
+  leads_on = picked is none or layout.desert.has_gong_at(pointer)
+  if leads_on and layout.is_loose_end(tip) { tip } else { picked }
 }
 
 // How far the pointer is from a tile. The end of a line counts as a little nearer, since someone
@@ -50,7 +51,9 @@ pub data Stroke { tip: Int, laid: Int = 0 }
 
 // Lays tiles toward the pointer, or picks them up if it has come back along the line.
 pub fn Stroke.follow(edit self, edit layout: Layout, pointer: Spot) {
-  if not @retreat(edit layout, pointer) { @advance(edit layout, pointer) }
+  if layout.desert.has_gong_at(pointer) or not @retreat(edit layout, pointer) {
+    @advance(edit layout, pointer)
+  }
 }
 
 pub fn Stroke.advance(edit self, edit layout: Layout, pointer: Spot) {

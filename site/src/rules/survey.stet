@@ -20,13 +20,14 @@ pub fn beat_marks(tiles: [Tile], run: Run) -> List<BeatMark> {
 
 pub data Forecast { gong: Spot, path: List<Spot>, timing: Timing }
 
-// What would happen if the line that ends at `tip` went straight on to each gong that has no line
-// yet, leaving out those that it wouldn't ring. Once it's at a gong, there's just that one's.
+// What would happen if the line that ends at `tip` went straight on to each gong that's still
+// silent, leaving out those that it wouldn't ring. Once it's at a gong, there's just that one's.
 pub fn forecasts(layout: Layout, tip: Int) -> List<Forecast> {
   if not layout.is_end(tip) { return [] }
+  timings = score.timings(layout, wave.topple(layout.tiles))
   List
     .filled_by(layout.desert.gongs.size, gong => gong)
-    .filter(gong => layout.tiles[tip].gong == gong or not layout.has_line_to(gong))
+    .filter(gong => layout.tiles[tip].gong == gong or timings[gong].rings_at is none)
     .filter_map(gong => forecast(layout, tip, gong))
 }
 
@@ -34,12 +35,7 @@ fn forecast(layout: Layout, tip: Int, gong: Int) -> Forecast? {
   spot = layout.desert.gongs[gong].spot
   var trial = copy layout, stroke = Stroke { tip }
   stroke.advance(edit trial, spot)
-  if trial.tiles[stroke.tip].gong != gong { return none }
-  run = wave.topple(trial.tiles)
-  if run.fates[stroke.tip] is not :falls(_) { return none }
-  Forecast {
-    gong: spot,
-    path: trial.tiles[layout.tiles.size..].map(tile => tile.spot),
-    timing: score.timings(trial, run)[gong],
-  }
+  timing = score.timings(trial, wave.topple(trial.tiles))[gong]
+  if timing.rings_at is none { return none }
+  Forecast { gong: spot, path: trial.tiles[layout.tiles.size..].map(tile => tile.spot), timing }
 }
