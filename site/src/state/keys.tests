@@ -23,6 +23,25 @@ test "left and right are the line's own" {
   expect tab.attribute(css(".tip"), "cy") == y
 }
 
+test "the keys can turn a line right round in five tiles, as a drag can" {
+  tab = open_tab("/")
+  key = each("shift+left", "shift+right")
+  for _ in 0..5 { tab.press(key) }
+  tab.press("up")
+  x = (tab.attribute(css(".tip"), "cx") else "").to_int() else panic("the tip has no place")
+  y = (tab.attribute(css(".tip"), "cy") else "").to_int() else panic("the tip has no place")
+  expect dominoes(tab) == 7 and tab.count(css(".sharp")) == 0
+  expect x < 94 and (y < 291) == (key == "shift+left")
+}
+
+test "a gong's number leads the line to it" {
+  tab = open_tab("/")
+  tab.press("4")
+  expect tab.texts(css(".tag")) == ["Will ring on 2.95 · Early"]
+  tab.reload()
+  expect dominoes(tab) == 23
+}
+
 test "Escape or Undo in the middle of a drag ends it, and takes it back" {
   tab = open_tab("/")
   pull(tab, [start, (294, 291)])
