@@ -1,6 +1,10 @@
-import test_tabs { css, open_tab, wait }
+import test_tabs { css, open_tab, role, wait }
 
 import ../player { counts, dominoes, move_through, pull, start }
+import ../rules/layout { Layout }
+import ../rules/notation
+import ../rules/puzzle
+import ../rules/samples
 
 with test_tabs
 
@@ -40,6 +44,25 @@ test "a gong's number leads the line to it" {
   expect tab.texts(css(".tag")) == ["Will ring on 2.95 · Early"]
   tab.reload()
   expect dominoes(tab) == 23
+}
+
+test "on any screen, the help has a key for each gong, which lays what a press on that gong would" {
+  set_time_limit(120s)
+  (chosen, width) = each((2, 1280), (5, 640), (8, 390))
+  desert = puzzle.generate(chosen).desert
+  tab = open_tab("/?desert={chosen}")
+  tab.resize(width, 800)
+  tab.click("How to play")
+  expect desert.gongs.all(gong => tab.is_visible("Lead the line to gong {gong.beat}"))
+  tab.click("To the dunes")
+  for gong in desert.gongs {
+    var pressed = Layout(desert)
+    samples.draw(edit pressed, 0, [gong.spot])
+    tab.press("{gong.beat}")
+    tab.click(role(:button, "Copy a link to this run"))
+    expect (tab.copied() else "").ends_with("#{notation.write(pressed)}")
+    tab.press("ctrl+z")
+  }
 }
 
 test "Escape or Undo in the middle of a drag ends it, and takes it back" {
