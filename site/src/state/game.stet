@@ -171,6 +171,13 @@ pub fn steer(degrees: Int) {
   keep_change(before)
 }
 
+// Lays tiles from the one at the tip, as a drag from there straight to `spot` would.
+pub fn lead_to(spot: Spot) {
+  prepare_to_edit()
+  begin_drag(@tip, spot)
+  finish_drag()
+}
+
 pub fn move_tip(steps: Int) {
   prepare_to_edit()
   @draft.tip = (@tip + steps).floor_mod(@layout.tiles.size)

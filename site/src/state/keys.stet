@@ -1,15 +1,20 @@
 // The whole game can be played from the keyboard.
 import widgets/shortcuts { Command }
 
+import ../rules/spot { Spot }
 import ./game
 
 // How far one press turns a line, in degrees.
 const steering = 15
+const tight_steering = 36
 
 pub type Move =
   | ahead
   | left
   | right
+  | tight_left
+  | tight_right
+  | lead_to(Spot)
   | back
   | previous_tile
   | next_tile
@@ -18,10 +23,12 @@ pub type Move =
   | redo
   | cancel
 
-pub const commands: List<Command<Move>> = [
+const fixed_commands: List<Command<Move>> = [
   Command { id: Move.ahead, label: "Stand a tile straight ahead", keys: "up" },
   Command { id: Move.left, label: "Stand one to the line's left", keys: "left" },
   Command { id: Move.right, label: "Stand one to the line's right", keys: "right" },
+  Command { id: Move.tight_left, label: "Turn tightly to the left", keys: "shift+left" },
+  Command { id: Move.tight_right, label: "Turn tightly to the right", keys: "shift+right" },
   Command { id: Move.back, label: "Pick up from the circled tile on", keys: "down" },
   Command { id: Move.previous_tile, label: "Circle an earlier tile, to fork from", keys: "[" },
   Command { id: Move.next_tile, label: "Circle a later tile", keys: "]" },
@@ -31,14 +38,24 @@ pub const commands: List<Command<Move>> = [
   Command { id: Move.cancel, label: "Cancel a drag", keys: "escape" },
 ]
 
+// A gong's beat is a single digit, and is its key.
+pub live commands = fixed_commands + game.desert.gongs.map(gong => Command {
+  id: Move.lead_to(gong.spot),
+  label: "Lead the line to gong {gong.beat}",
+  keys: "{gong.beat}",
+})
+
 var listener = shortcuts.Listener()
 
 pub fn press(event: KeyEvent) {
-  move = @listener.press(event, commands) else return
+  move = @listener.press(event, @commands) else return
   match move {
     :ahead => game.steer(0)
     :left => game.steer(-steering)
     :right => game.steer(steering)
+    :tight_left => game.steer(-tight_steering)
+    :tight_right => game.steer(tight_steering)
+    :lead_to(gong) => game.lead_to(gong)
     :back => game.lift(game.tip)
     :previous_tile => game.move_tip(-1)
     :next_tile => game.move_tip(1)

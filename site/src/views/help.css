@@ -1,7 +1,7 @@
 .help { width: min(52rem, 100vw - 24px); max-width: none; }
 header { display: flex; align-items: center; justify-content: space-between; margin-bottom: 12px; }
 h2 { font-size: 1.6rem; }
-.rules { display: grid; gap: 12px; }
+.rules { display: grid; align-content: start; gap: 12px; }
 b { color: var(--gold); }
 ul { margin: 0; padding: 0; }
 li { display: flex; align-items: center; gap: 10px; }

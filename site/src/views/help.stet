@@ -13,7 +13,7 @@ pub view Help(on.close) {
     </header>
     <div class="columns">
       <Rules/>
-      <shortcuts.Sheet class="wide-only" commands={keys.commands}/>
+      <shortcuts.Sheet commands={keys.commands}/>
     </div>
   </dialog.Dialog>
 }
