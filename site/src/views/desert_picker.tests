@@ -43,6 +43,19 @@ test "a desert can be chosen by its number, and the next visit opens there" {
   expect open_tab("/").is_visible("Desert 999")
 }
 
+test "Back leads to the desert that the page opened on, even after a reload" {
+  tab = open_tab("/")
+  tab.click("Next desert")
+  tab.reload()
+  tab.back()
+  expect tab.is_visible("Desert 1")
+}
+
+test "a link whose number is damaged doesn't put its tiles in another desert" {
+  tab = open_tab(each("/?desert=1000#AAApHg", "/#AAApHg"))
+  expect tab.has_text(css(".toast"), "couldn't be read") and dominoes(tab) == 1
+}
+
 test "two tabs that play different deserts keep each other's tiles" {
   (one, other) = (open_tab("/?desert=1"), open_tab("/?desert=2"))
   first = puzzle.generate(2).desert.start
