@@ -51,6 +51,27 @@ test "Back leads to the desert that the page opened on, even after a reload" {
   expect tab.is_visible("Desert 1")
 }
 
+test "through any travels and reloads in two tabs, each keeps to its own trail of deserts" {
+  set_time_limit(120s)
+  var rng = random.new(each(0..3))
+  tabs = [open_tab("/"), open_tab("/?desert=none")]
+  var numbers: List<Int> = [1, 1]
+  for _ in 0..8 {
+    which = rng.below(2)
+    if rng.chance(0.5) {
+      tabs[which].reload()
+    } else if numbers[which] > 1 and rng.chance(0.7) {
+      tabs[which].back()
+      numbers[which] -= 1
+    } else {
+      tabs[which].click("Next desert")
+      numbers[which] += 1
+    }
+
+    expect tabs[which].is_visible("Desert {numbers[which]}")
+  }
+}
+
 test "a link whose number is damaged doesn't put its tiles in another desert" {
   tab = open_tab(each("/?desert=1000#AAApHg", "/#AAApHg"))
   expect tab.has_text(css(".toast"), "couldn't be read") and dominoes(tab) == 1
