@@ -10,6 +10,7 @@ live last_visited = storage.slot("last desert", 1)
 var default_number: DesertNumber = DesertNumber.of(@last_visited.value) else 1
 
 pub live number = number_in_query() else @default_number
+pub live has_number = number_in_query() is not none
 
 fn number_in_query() -> DesertNumber? { DesertNumber.of(try (try router.query("desert")).to_int()) }
 
@@ -22,7 +23,9 @@ pub fn link_to(tiles: Str) -> Text {
   "{window.origin}{window.location.pathname}?desert={@number}#{tiles}"
 }
 
-pub fn forget_shared_tiles() { router.replace("?desert={@number}") }
+// Leaves just the number in the address, so that a reload or Back comes to the player's own tiles in
+// this desert.
+pub fn settle() { router.replace("?desert={@number}") }
 
 task remember_visit {
   restart on @number

@@ -40,13 +40,12 @@ pub live can_undo = @history.can_undo()
 pub live can_redo = @history.can_redo()
 
 task follow_address {
-  restart on address.number, address.shared_tiles
+  restart on address.number, address.has_number, address.shared_tiles
 
   if address.number != @number { open(address.number) }
-  if address.shared_tiles != "" {
-    receive(address.shared_tiles)
-    address.forget_shared_tiles()
-  }
+  is_link = address.shared_tiles != ""
+  if is_link { receive(address.shared_tiles) }
+  if is_link or not address.has_number { address.settle() }
 }
 
 fn open(wanted: DesertNumber) {
@@ -69,7 +68,8 @@ task report_damage {
 
 // The player's own tiles stay saved until they change this layout.
 fn receive(tiles: Str) {
-  shared = notation.parse(@desert, tiles) else {
+  found = if address.has_number { notation.parse(@desert, tiles) } else { none }
+  shared = found else {
     toasts.show(
       "The tiles in that link couldn't be read. It may have been cut short.",
       kind: :warning,
