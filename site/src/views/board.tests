@@ -40,6 +40,15 @@ test "Pick up takes a tile and those after it" {
   expect dominoes(tab) == 5
 }
 
+test "a drag draws whenever the desert asks for one, even if Pick up was chosen" {
+  tab = open_tab("/")
+  tab.press("up")
+  for button in ["Pick up", "Undo"] { tab.click(button) }
+  expect tab.is_visible("Drag from here")
+  draw(tab, [start, east])
+  expect dominoes(tab) == 11 and tab.attribute("Draw", "aria-pressed") == "true"
+}
+
 test "each drag is one step to undo, and so is Clear, but a press that lays nothing isn't" {
   tab = open_tab("/")
   draw(tab, [start])
