@@ -43,7 +43,10 @@ test "Pick up takes a tile and those after it" {
 test "a drag draws whenever the desert asks for one, even if Pick up was chosen" {
   tab = open_tab("/")
   tab.press("up")
-  for button in ["Pick up", "Undo"] { tab.click(button) }
+  ways: List<List<Text>> = [["Undo"], ["Clear"], ["Clear", "Undo", "Redo"]]
+  var buttons = each(ways)
+  buttons.insert(buttons.size - each(0, 1), "Pick up")
+  for button in buttons { tab.click(button) }
   expect tab.is_visible("Drag from here")
   draw(tab, [start, east])
   expect dominoes(tab) == 11 and tab.attribute("Draw", "aria-pressed") == "true"
