@@ -128,6 +128,7 @@ pub fn press(spot: Spot) {
   was_pushed = playback.is_pushed
   prepare_to_edit()
   if was_pushed and picked is none { return }
+  if @is_bare { @tool = :draw }
   match @tool {
     :lift => if picked is some(index) { lift(index) }
     :draw => if origin(@layout, @tip, spot) is some(from) { begin_drag(from, spot) }
