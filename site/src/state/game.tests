@@ -48,6 +48,18 @@ test "a change makes a link's run the player's own, unless it's undone" {
   expect dominoes(tab) == if is_undone { 5 } else { 3 }
 }
 
+test "the change that saves a link's run over the player's own tiles says so, once" {
+  own = each(0, 4)
+  tab = open_tab("/")
+  stand_tiles(tab, own)
+  tab.visit(link)
+  change = each("up", "down", "4", "Clear")
+  if change == "Clear" { tab.click(change) } else { tab.press(change) }
+  stand_tiles(tab, 1)
+  warnings = tab.texts(css(".toast")).count(text => text.contains("replaced the tiles"))
+  expect warnings == if own == 0 { 0 } else { 1 }
+}
+
 test "a link's solution earns no stars after a second link, but does once it's changed" {
   set_time_limit(120s)
   tab = open_tab("/?desert=1#{notation.write(generate(1).solution)}")
