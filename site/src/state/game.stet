@@ -199,6 +199,13 @@ fn keep_change(before: Draft) {
   if not @draft.adopt_if_changed(before.layout) { return }
   @history.record(before)
   save()
+  if before.is_gift() and before.own_layout().tiles.size > 1 {
+    toasts.show(
+      "This run has replaced the tiles that you had here. Undo brings them back, until you leave.",
+      kind: :warning,
+      duration: 10s,
+    )
+  }
 }
 
 fn save() { saves.keep_layout(@number, @draft) }
