@@ -9,13 +9,22 @@ It's written in Stet, whose pages are experimental. It has been tried only in Ch
     stet prove          # proves the claims
     stet release        # writes the site to site/dist
 
+## Questions for the owner
+
+- **Should changing a link's run replace your own tiles?** It does, with a warning, and Undo brings them back only until you leave the desert or make 200 more changes. Keeping both would take a second save for each desert, and a way to choose between them.
+- **Should a friend's solution earn stars?** It does after any change, even one spare tile. The alternative is no stars until its tiles have all been cleared.
+- **Is it a crossing when a line's last tile falls over another line onto its gong?** It isn't, so both waves go on. Making it one would change some saved runs.
+- **Should a crossing be timed at the point where the lines meet?** It's timed at the first tile beyond, so a wave that's ahead there by less than a tile can lose. Changing that would change some saved runs too.
+- **Should links have a checksum?** A link that's cut short exactly between two tiles, as about one cut in five is, opens as a shorter run with no warning.
+- **Should an interrupted touch keep its tiles?** The whole drag is dropped, as it is by Escape, and Redo can't bring it back.
+
 ## How to play
 
 - **Drag from any tile** to carry its line on, or to fork it. Drag back along a line to pick it up. A press on bare sand or on a gong leads the unfinished line there.
 - **Watch the forecasts.** While you draw, each gong that you could go straight to shows when it would ring. Wander until that's its beat, and then press the gong.
 - **Push.** The run plays to a drum, and shows each gong's timing. Drag along the beats to wind it back.
 - You get a star if every gong rings, two if all are within a quarter of a beat, and three if all are within a tenth. "Show me a way" lays a mirage of one solution on the sand.
-- The browser keeps each desert's tiles and best stars, and the share button copies a link to your run. "How to play" lists the keys, which can play the whole game.
+- The browser keeps each desert's tiles and best stars, and the share button copies a link to your run. "How to play" lists the keys, which can play the whole game. A gong's number leads the line to it.
 
 ## Where the brief was open
 
@@ -37,12 +46,12 @@ These are **proved**, for every call that returns. Working out a run is proved t
 |-|-|-|
 | Tiles standing, fallen and boxed add up to the starting count at every moment, and none of the three is negative. The fallen are those whose time has come. | Showing the counts. | layout.stet, tally.stet |
 | No tile falls twice in a run, and a fallen tile stays down for the rest of it. | Drawing the falls. | wave.stet, tally.stet |
-| When two waves reach a crossing, the earlier passes and the later stops. A tie goes to the line that was begun first. They never both pass, or both stop. | Whether two stretches of sand cross. | laws.stet, wave.stet |
+| When two waves reach a crossing, the earlier passes and the later stops. A tie goes to the line that was begun first. They never both pass, or both stop. | Whether two stretches of sand cross. Only those between tiles count, and not the last fall onto a gong. | laws.stet, wave.stet |
 | A line keeps its age when it's carried on, and a fork is newer than every line before it. | Telling that a tile is the end of a line, and keeping ages in a save or a link. | layout.stet |
 | Picking up takes a tile and all that it leads to, but never the first. The rest stay where they were. Lines keep their order of age, except that a fork left as the only way on joins its parent. | Which tile a press or a drag picks up. | layout.stet |
 | After the first, a tile falls only once the one before it has, and never if the places where they stand make a bend of over 40°. Away from a crossing, nothing else stops a wave. | Measuring the direction between two places, in whole degrees. | laws.stet, wave.stet |
 | The time from one tile to the next comes from the distance and the climb between their places. The steeper a climb, the slower the wave, and going down gives back at most a third. | Measuring the distance, and the climb on the dunes. | laws.stet, pace.stet |
-| A gong rings for the first tile that falls on it from where it stands, and is silent if none does. A line ends at its gong. | Working out the point where a tile's top lands. | score.stet, desert.stet, layout.stet |
+| A gong rings for the first tile that falls on it from where it stands, and is silent if none does. A line ends at its gong. | Working out the point where a tile's top lands, and measuring whether that's on the gong. | score.stet, desert.stet, layout.stet |
 | A run gets a star exactly when every gong rings, two when all are within a quarter of a beat, and three within a tenth. | Keeping a desert's best. | score.stet |
 | Opening links sets your own tiles aside unchanged, and no stars are saved while they're set aside. | That the page saves those tiles, and goes on setting them aside until you make a change, through Undo and Redo. | draft.stet, ../state/saves.stet |
 
@@ -53,7 +62,7 @@ These are **only tested**:
 - Each of the 999 deserts has a three-star solution that fits its box.
 - All 999 stay as they were published: the start, the box, the gongs, the rocks, and the height of the sand at 99 places.
 - How a drag becomes tiles, that a tile which fits is accepted, the forecasts, and whether a miss is called early or late.
-- A save or a link reads back as the same layout, one from the first version still plays, and one that breaks the rules is refused.
+- A save or a link reads back as the same layout, one from the first version still plays, a link that breaks the rules is refused, and a damaged save keeps its other tiles.
 - What the page draws and does, including interrupted drags, two tabs and a phone's screen.
 
 The list of sounds in a run is tested, but nobody has listened to them.
