@@ -23,8 +23,8 @@ pub fn link_to(tiles: Str) -> Text {
   "{window.origin}{window.location.pathname}?desert={@number}#{tiles}"
 }
 
-// Leaves just the number in the address, so that a reload or Back comes to the player's own tiles in
-// this desert.
+// Leaves just the number in the address, so that a reload or Back comes to the player's own tiles
+// in this desert.
 pub fn settle() { router.replace("?desert={@number}") }
 
 task remember_visit {

@@ -27,8 +27,8 @@ pub fn is_damaged(number: Int, desert: Desert) -> Bool {
   notation.parse(desert, tiles_in(number)) is none
 }
 
-// The tiles that an open desert should catch up with. There are none if its save is gone or damaged,
-// or if this tab has tiles that it couldn't save.
+// The tiles that an open desert should catch up with. There are none if its save is gone or
+// damaged, or if this tab has tiles that it couldn't save.
 pub fn newest_in(number: Int, desert: Desert) -> Layout? {
   if @deserts.has_failed { return none }
   notation.parse(desert, (try @deserts.value.get(number)).tiles)
