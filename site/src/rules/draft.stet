@@ -11,33 +11,33 @@ pub type Draft {
 }
 
 pub fn Draft.new(own: Layout) -> Draft {
-  claim not result.is_gift() and identical(result.own_layout(), own)
+  claim not result.is_borrowed() and identical(result.own_layout(), own)
 
   Draft { layout: own, tip: own.newest() }
 }
 
 // Whether this is a run from a link, which the player hasn't changed.
-pub fn Draft.is_gift(self) -> Bool { @set_aside is not none }
+pub fn Draft.is_borrowed(self) -> Bool { @set_aside is not none }
 
 pub fn Draft.own_layout(self) -> Layout {
-  claim if not @is_gift() { identical(result, @layout) }
+  claim if not @is_borrowed() { identical(result, @layout) }
 
   @set_aside else @layout
 }
 
-pub fn Draft.receive(edit self, gift: Layout) {
-  claim @is_gift() and identical(@layout, gift)
+pub fn Draft.receive(edit self, shared: Layout) {
+  claim @is_borrowed() and identical(@layout, shared)
 
   // The player's own tiles outlast any number of links.
   claim identical(@own_layout(), old @own_layout())
 
-  self = Draft { layout: gift, tip: gift.newest(), set_aside: @own_layout() }
+  self = Draft { layout: shared, tip: shared.newest(), set_aside: @own_layout() }
 }
 
 // Makes the tiles the player's own if they differ from `before`, and returns whether they do.
 pub fn Draft.adopt_if_changed(edit self, before: Layout) -> Bool {
   claim result == (@layout != before) and identical(@layout, old @layout)
-  claim if result { not @is_gift() } else { identical(self, old self) }
+  claim if result { not @is_borrowed() } else { identical(self, old self) }
 
   if @layout == before { return false }
   @set_aside = none

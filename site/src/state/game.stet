@@ -79,16 +79,16 @@ fn receive(tiles: Str) {
 
   if shared == @layout { return }
   prepare_to_edit()
-  show_gift(shared)
+  borrow(shared)
   toasts.show(
     "Someone set this run up for you. Push it, or Undo to get your own tiles back.",
     duration: 10s,
   )
 }
 
-fn show_gift(gift: Layout) {
+fn borrow(shared: Layout) {
   @history.record(@draft)
-  @draft.receive(gift)
+  @draft.receive(shared)
 }
 
 // Once another tab has changed this desert, the tiles here are out of date, and so is every step of
@@ -103,13 +103,13 @@ task follow_other_tabs {
   playback.stand_up()
   @history.clear()
   @draft = Draft(saved)
-  if settled.is_gift() { show_gift(settled.layout) }
+  if settled.is_borrowed() { borrow(settled.layout) }
 }
 
 task award_stars {
   run while @is_over
 
-  if not @draft.is_gift() { saves.keep_stars(@number, @draft, @stars) }
+  if not @draft.is_borrowed() { saves.keep_stars(@number, @draft, @stars) }
 }
 
 pub fn choose(chosen: Tool) { @tool = chosen }
@@ -199,7 +199,7 @@ fn keep_change(before: Draft) {
   if not @draft.adopt_if_changed(before.layout) { return }
   @history.record(before)
   save()
-  if before.is_gift() and before.own_layout().tiles.size > 1 {
+  if before.is_borrowed() and before.own_layout().tiles.size > 1 {
     toasts.show(
       "This run has replaced the tiles that you had here. Undo brings them back, until you leave.",
       kind: :warning,

@@ -43,7 +43,7 @@ pub fn keep_layout(number: Int, played: Draft) {
 }
 
 pub fn keep_stars(number: Int, played: Draft, stars: Int) {
-  proved require not played.is_gift()
+  proved require not played.is_borrowed()
 
   @deserts.change(all => {
     edit progress = all.get_or_insert(number, Progress {})
