@@ -1,7 +1,7 @@
 import random
 import test_tabs { BrowserTab, css, open_tab }
 
-import ../player { dominoes, draw, play_to_end, pull }
+import ../player { counts, dominoes, draw, play_to_end, pull, start }
 
 with test_tabs
 
@@ -19,6 +19,16 @@ fn open_link_over_own_tiles() -> BrowserTab {
   stand_tiles(tab, 4)
   tab.visit(link)
   tab
+}
+
+test "one key on a link's run doesn't erase the player's own" {
+  tab = open_tab("/")
+  draw(tab, [start, (294, 291)])
+  tab.visit(link)
+  tab.press("up")
+  expect counts(tab) == [0, 3, 177]
+  tab.reload()
+  expect counts(tab) == [0, 11, 169]
 }
 
 test "Undo and then Redo don't save a link's run over the player's own" {
