@@ -9,6 +9,12 @@ pub type Draft {
   // While `layout` is a run from a link, these are the player's own tiles.
   set_aside: Layout? = none,
 }
+  // Nothing that's done to a borrowed run replaces tiles that the player had set up.
+  claim every method {
+    if (old @set_aside) is some(own) and own.tiles.size > 1 {
+      identical(@set_aside, old @set_aside)
+    }
+  }
 
 pub fn Draft.new(own: Layout) -> Draft {
   claim not result.is_borrowed() and identical(result.own_layout(), own)

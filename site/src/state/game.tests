@@ -168,30 +168,40 @@ type Step = stand | pick_up | undo | redo | open_link | open_other_link | reload
 // A plain model keeps a list of these. Its keys go only straight ahead, as `link` does, so a layout
 // is known by its size and by whether its second tile is that of `other_link`.
 data Line { size: Int, is_other: Bool = false }
-data Version { shown: Line, own: Line }
+data Version { shown: Line, own: Line, is_borrowed: Bool = false }
+
+fn Version.change_to(edit self, line: Line) {
+  if line == @shown { return }
+  @shown = line
+  if @own.size == 1 { @is_borrowed = false }
+  if not @is_borrowed { @own = line }
+}
 
 test "through any links, changes, Undo and Redo, the save has the player's own tiles" {
   set_time_limit(120s)
-  var rng = random.new(each(0..5))
+  (seed, own_size) = each((0, 1), (1, 1), (2, 2), (3, 3), (4, 5))
+  var rng = random.new(seed)
   tab = open_tab("/")
-  var versions: List<Version> = [Version { shown: Line { size: 1 }, own: Line { size: 1 } }], at = 0
+  stand_tiles(tab, own_size - 1)
+  var versions = List.filled_by(own_size, index => {
+    line = Line { size: index + 1 }
+    Version { shown: line, own: line }
+  })
+
+  var at = own_size - 1
   for _ in 0..30 {
-    Version { shown, own } = copy versions[at]
-    var next = Version { shown, own }
+    before = copy versions[at]
+    Version { shown, own, .. } = before
+    var next = copy before
     match Step.all[rng.below(Step.all.size)] {
       :stand => {
         tab.press("up")
-        next.shown.size += 1
-        next.own = next.shown
+        next.change_to(Line { ..shown, size: shown.size + 1 })
       }
       :pick_up => {
         tab.press("down")
-        next.shown = Line {
-          size: max(shown.size - 1, 1),
-          is_other: shown.is_other and shown.size > 2,
-        }
-
-        next.own = next.shown
+        size = max(shown.size - 1, 1)
+        next.change_to(Line { size, is_other: shown.is_other and size > 1 })
       }
       :undo => {
         tab.press("ctrl+z")
@@ -203,11 +213,11 @@ test "through any links, changes, Undo and Redo, the save has the player's own t
       }
       :open_link => {
         tab.visit(link)
-        next.shown = Line { size: 2 }
+        next = Version { shown: Line { size: 2 }, own, is_borrowed: true }
       }
       :open_other_link => {
         tab.visit(other_link)
-        next.shown = Line { size: 3, is_other: true }
+        next = Version { shown: Line { size: 3, is_other: true }, own, is_borrowed: true }
       }
       :reload => {
         tab.reload()
@@ -215,7 +225,7 @@ test "through any links, changes, Undo and Redo, the save has the player's own t
       }
     }
 
-    if next.shown != shown {
+    if next != before {
       at += 1
       versions.truncate(at)
       versions.push(next)
