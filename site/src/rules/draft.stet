@@ -22,7 +22,7 @@ pub fn Draft.new(own: Layout) -> Draft {
   Draft { layout: own, tip: own.newest() }
 }
 
-// Whether this is a run from a link, which the player hasn't changed.
+// Whether this is a run from a link, which the player hasn't kept.
 pub fn Draft.is_borrowed(self) -> Bool { @set_aside is not none }
 
 pub fn Draft.own_layout(self) -> Layout {
@@ -40,12 +40,14 @@ pub fn Draft.receive(edit self, shared: Layout) {
   self = Draft { layout: shared, tip: shared.newest(), set_aside: @own_layout() }
 }
 
-// Makes the tiles the player's own if they differ from `before`, and returns whether they do.
-pub fn Draft.adopt_if_changed(edit self, before: Layout) -> Bool {
+// Returns whether the tiles differ from `before`. Such a change keeps a borrowed run for a player
+// who has only the first tile, and so nothing to lose.
+pub fn Draft.finish_change(edit self, before: Layout) -> Bool {
+  spec has_nothing_to_lose = (old @own_layout()).tiles.size == 1
   claim result == (@layout != before) and identical(@layout, old @layout)
-  claim if result { not @is_borrowed() } else { identical(self, old self) }
+  claim if result and has_nothing_to_lose { not @is_borrowed() } else { identical(self, old self) }
 
   if @layout == before { return false }
-  @set_aside = none
+  if @set_aside is some(own) and own.tiles.size == 1 { @set_aside = none }
   true
 }

@@ -66,7 +66,7 @@ task report_damage {
   }
 }
 
-// The player's own tiles stay saved until they change this layout.
+// The player's own tiles stay saved until they keep this run.
 fn receive(tiles: Str) {
   found = if address.has_number { notation.parse(@desert, tiles) } else { none }
   shared = found else {
@@ -77,7 +77,7 @@ fn receive(tiles: Str) {
     return
   }
 
-  if shared == @layout { return }
+  if @draft.is_borrowed() and shared == @layout { return }
   prepare_to_edit()
   borrow(shared)
   toasts.show(
@@ -196,19 +196,10 @@ pub fn lift(index: Int) {
 pub fn clear() { lift(0) }
 
 fn keep_change(before: Draft) {
-  if not @draft.adopt_if_changed(before.layout) { return }
+  if not @draft.finish_change(before.layout) { return }
   @history.record(before)
-  save()
-  if before.is_borrowed() and before.own_layout().tiles.size > 1 {
-    toasts.show(
-      "This run has replaced the tiles that you had here. Undo brings them back, until you leave.",
-      kind: :warning,
-      duration: 10s,
-    )
-  }
+  save_step(before)
 }
-
-fn save() { saves.keep_layout(@number, @draft) }
 
 pub fn go_back() {
   prepare_to_edit()
@@ -222,8 +213,8 @@ pub fn go_forward() {
   if @history.redo(edit @draft) { save_step(before) }
 }
 
-// A step to or from a link changes nothing of the player's, so it mustn't replace another tab's
-// save.
+// A step that leaves the player's own tiles alone, as most in a borrowed run do, mustn't replace
+// another tab's save.
 fn save_step(before: Draft) {
-  if @draft.own_layout() != before.own_layout() { save() }
+  if @draft.own_layout() != before.own_layout() { saves.keep_layout(@number, @draft) }
 }

@@ -49,25 +49,27 @@ test "going back from a second link to the first doesn't save it" {
   expect dominoes(tab) == 5
 }
 
-test "a change makes a link's run the player's own, unless it's undone" {
-  tab = open_link_over_own_tiles()
+test "with no tiles to lose, a change makes a link's run the player's own, unless it's undone" {
+  tab = open_tab(link)
   stand_tiles(tab, 1)
   is_undone = each(false, true)
   if is_undone { tab.click("Undo") }
   tab.reload()
-  expect dominoes(tab) == if is_undone { 5 } else { 3 }
+  expect dominoes(tab) == if is_undone { 1 } else { 3 }
 }
 
-test "the change that saves a link's run over the player's own tiles says so, once" {
-  own = each(0, 4)
+// The player's two tiles are the very same as the link's, and their five aren't.
+test "no kind of change saves a link's run over the player's own tiles" {
+  own = each(2, 5)
   tab = open_tab("/")
-  stand_tiles(tab, own)
+  stand_tiles(tab, own - 1)
+  saved = tab.stored(:local, "deserts")
   tab.visit(link)
   change = each("up", "down", "4", "Clear")
   if change == "Clear" { tab.click(change) } else { tab.press(change) }
-  stand_tiles(tab, 1)
-  warnings = tab.texts(css(".toast")).count(text => text.contains("replaced the tiles"))
-  expect warnings == if own == 0 { 0 } else { 1 }
+  expect dominoes(tab) != 2 and saved_size(tab) == own
+  stand_tiles(tab, 2)
+  expect tab.stored(:local, "deserts") == saved
 }
 
 test "a link's solution earns no stars after a second link, but does once it's changed" {
@@ -85,7 +87,10 @@ test "a link's solution earns no stars after a second link, but does once it's c
 }
 
 test "a press that lays nothing, or a canceled drag, doesn't make a link's run the player's own" {
-  tab = open_link_over_own_tiles()
+  own = each(1, 5)
+  tab = open_tab("/")
+  stand_tiles(tab, own - 1)
+  tab.visit(link)
   draw(tab, [(111, 297)])
   pull(tab, [(111, 297), (294, 350)])
   expect dominoes(tab) > 5
@@ -95,7 +100,7 @@ test "a press that lays nothing, or a canceled drag, doesn't make a link's run t
   tab.click("Redo")
   expect dominoes(tab) == 2
   tab.reload()
-  expect dominoes(tab) == 5
+  expect dominoes(tab) == own
 }
 
 test "a tab that was left open builds on what another has saved" {
