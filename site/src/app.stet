@@ -3,6 +3,7 @@ import widgets/tooltips
 
 import ./state/keys
 import ./views/board { Board }
+import ./views/borrowed { BorrowedNotice }
 import ./views/coach { Coach }
 import ./views/push { PushButton }
 import ./views/results { Results }
@@ -20,7 +21,11 @@ view Page() {
       <Timeline/>
     </div>
     <aside>
-      <PushButton/>
+      // This takes the focus when one of the notice's buttons is pressed, and so goes.
+      <div class="actions" tabindex="-1">
+        <PushButton/>
+        <BorrowedNotice/>
+      </div>
       <Results/>
       <TileBox/>
       <Tools/>

@@ -9,8 +9,8 @@ pub type Draft {
   // While `layout` is a run from a link, these are the player's own tiles.
   set_aside: Layout? = none,
 }
-  // Nothing that's done to a borrowed run replaces tiles that the player had set up.
-  claim every method {
+  // Tiles that the player had set up stay set aside, until they keep the run or give it back.
+  claim every method except [keep, give_back] {
     if (old @set_aside) is some(own) and own.tiles.size > 1 {
       identical(@set_aside, old @set_aside)
     }
@@ -31,6 +31,11 @@ pub fn Draft.own_layout(self) -> Layout {
   @set_aside else @layout
 }
 
+// Whether keeping this run would replace tiles that the player has set up.
+pub fn Draft.would_replace_own(self) -> Bool {
+  @set_aside is some(own) and own.tiles.size > 1 and own != @layout
+}
+
 pub fn Draft.receive(edit self, shared: Layout) {
   claim @is_borrowed() and identical(@layout, shared)
 
@@ -38,6 +43,18 @@ pub fn Draft.receive(edit self, shared: Layout) {
   claim identical(@own_layout(), old @own_layout())
 
   self = Draft { layout: shared, tip: shared.newest(), set_aside: @own_layout() }
+}
+
+pub fn Draft.keep(edit self) {
+  claim not @is_borrowed() and identical(@layout, old @layout)
+
+  @set_aside = none
+}
+
+pub fn Draft.give_back(edit self) {
+  claim not @is_borrowed() and identical(@layout, old @own_layout())
+
+  if @set_aside is some(own) { self = Draft(own) }
 }
 
 // Returns whether the tiles differ from `before`. Such a change keeps a borrowed run for a player

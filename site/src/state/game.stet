@@ -35,6 +35,8 @@ pub live duration = score.duration(@run)
 pub live stars = score.stars(@timings)
 pub live is_over = playback.now >= @duration
 pub live is_bare = @layout.tiles.size == 1
+pub live is_borrowed = @draft.is_borrowed()
+pub live would_replace_own = @draft.would_replace_own()
 pub live is_dragging = @drag is not none
 pub live can_undo = @history.can_undo()
 pub live can_redo = @history.can_redo()
@@ -80,15 +82,24 @@ fn receive(tiles: Str) {
   if @draft.is_borrowed() and shared == @layout { return }
   prepare_to_edit()
   borrow(shared)
-  toasts.show(
-    "Someone set this run up for you. Push it, or Undo to get your own tiles back.",
-    duration: 10s,
-  )
 }
 
 fn borrow(shared: Layout) {
   @history.record(@draft)
   @draft.receive(shared)
+}
+
+// Standing the tiles up first means that a push from while they were borrowed earns no stars.
+pub fn keep_run() {
+  prepare_to_edit()
+  before = copy @draft
+  @history.change(edit @draft, it => it.keep())
+  save_step(before)
+}
+
+pub fn give_run_back() {
+  prepare_to_edit()
+  @history.change(edit @draft, it => it.give_back())
 }
 
 // Once another tab has changed this desert, the tiles here are out of date, and so is every step of
@@ -149,7 +160,7 @@ pub fn drag_to(spot: Spot) {
 
 pub fn finish_drag() {
   held = @drag.take() else return
-  keep_change(held.before)
+  record_change(held.before)
 }
 
 pub fn cancel_drag() {
@@ -169,7 +180,7 @@ pub fn steer(degrees: Int) {
   heading = @layout.tiles[@tip].heading + degrees
   var stroke = Stroke { tip: @tip }
   if stroke.step(edit @draft.layout, heading) { @draft.tip = stroke.tip }
-  keep_change(before)
+  record_change(before)
 }
 
 // Lays tiles from the one at the tip, as a drag from there straight to `spot` would.
@@ -190,12 +201,12 @@ pub fn lift(index: Int) {
   @draft.tip = @layout.tiles[index].pusher else 0
   @draft.layout.lift(index)
   if @is_bare { @tool = :draw }
-  keep_change(before)
+  record_change(before)
 }
 
 pub fn clear() { lift(0) }
 
-fn keep_change(before: Draft) {
+fn record_change(before: Draft) {
   if not @draft.finish_change(before.layout) { return }
   @history.record(before)
   save_step(before)

@@ -168,7 +168,7 @@ test "whichever tab a key is pressed in, the save loses no tile that the key did
   }
 }
 
-type Step = stand | pick_up | undo | redo | open_link | open_other_link | reload
+type Step = stand | pick_up | undo | redo | open_link | open_other_link | keep | give_back | reload
 
 // A plain model keeps a list of these. Its keys go only straight ahead, as `link` does, so a layout
 // is known by its size and by whether its second tile is that of `other_link`.
@@ -224,6 +224,14 @@ test "through any links, changes, Undo and Redo, the save has the player's own t
         tab.visit(other_link)
         next = Version { shown: Line { size: 3, is_other: true }, own, is_borrowed: true }
       }
+      :keep => if before.is_borrowed {
+        tab.click("Keep this run")
+        next = Version { shown, own: shown }
+      }
+      :give_back => if before.is_borrowed {
+        tab.click("Back to my tiles")
+        next = Version { shown: own, own }
+      }
       :reload => {
         tab.reload()
         (versions, at) = ([Version { shown: own, own }], 0)
@@ -238,6 +246,7 @@ test "through any links, changes, Undo and Redo, the save has the player's own t
 
     expect dominoes(tab) == versions[at].shown.size
     expect saved_size(tab) == versions[at].own.size
+    expect tab.is_visible("Keep this run") == versions[at].is_borrowed
   }
 }
 

@@ -1,0 +1,13 @@
+.borrowed {
+  display: flex;
+  flex-wrap: wrap;
+  gap: 6px;
+  padding: 8px 10px 10px;
+  border: 1px solid var(--gold);
+  border-radius: 14px;
+  background: var(--card);
+}
+
+p { width: 100%; margin: 0; font-size: 0.85rem; }
+strong { display: block; color: var(--gold); }
+button { flex: auto; padding-inline: 6px; }

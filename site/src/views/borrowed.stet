@@ -1,0 +1,19 @@
+// Says that the run on the sand is from a link, and lets the player keep it or give it back.
+import ../state/game
+
+pub view BorrowedNotice() {
+  if game.is_borrowed {
+    <section class="borrowed" aria-label="Borrowed run">
+      <p role="alert">
+        <strong>"This run is borrowed, and isn't saved."</strong>
+        if game.would_replace_own {
+          " Keeping it replaces your own tiles."
+        } else {
+          " Keep it to earn stars."
+        }
+      </p>
+      <button on.click={game.keep_run()}>"Keep this run"</button>
+      <button on.click={game.give_run_back()}>"Back to my tiles"</button>
+    </section>
+  }
+}
