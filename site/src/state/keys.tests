@@ -1,6 +1,6 @@
 import test_tabs { css, open_tab, role, wait }
 
-import ../player { counts, dominoes, move_through, pull, start }
+import ../player { counts, dominoes, draw, move_through, pull, start }
 import ../rules/layout { Layout }
 import ../rules/notation
 import ../rules/puzzle
@@ -97,4 +97,18 @@ test "Escape still closes the desert picker" {
   expect tab.is_visible("Surprise me")
   tab.press("escape")
   expect not tab.is_visible("Surprise me")
+}
+
+test "the keys do nothing to the desert from Surprise me, until Escape closes the picker" {
+  tab = open_tab("/")
+  draw(tab, [start, (294, 291)])
+  tab.click(css(".current"))
+  tab.focus("Surprise me")
+  for key in ["down", "up", "4", "p", "ctrl+z"] {
+    tab.press(key)
+    expect counts(tab) == [0, 11, 169]
+  }
+
+  for key in ["escape", "up"] { tab.press(key) }
+  expect not tab.is_visible("Surprise me") and counts(tab) == [0, 12, 168]
 }
