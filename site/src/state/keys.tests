@@ -1,4 +1,4 @@
-import test_tabs { css, open_tab, role, wait }
+import test_tabs { browser_only, css, open_tab, role, wait }
 
 import ../player { counts, dominoes, draw, move_through, pull, start }
 import ../rules/layout { Layout }
@@ -111,4 +111,58 @@ test "the keys do nothing to the desert from Surprise me, until Escape closes th
 
   for key in ["escape", "up"] { tab.press(key) }
   expect not tab.is_visible("Surprise me") and counts(tab) == [0, 12, 168]
+}
+
+test "no key acts on the desert, wherever the focus is in the picker or the help" {
+  set_time_limit(120s)
+  tab = open_tab("/")
+  for key in ["up", "up", "up", "ctrl+z"] { tab.press(key) }
+  tip = tab.attribute(css(".tip"), "cx")
+  is_picker = each(true, false)
+  tab.click(if is_picker { css(".current") } else { "How to play" })
+  if is_picker { tab.type(css("form input"), "7") }
+
+  // The focus stays where it opened, goes on by Tab, or goes to the popup by a press on its edge.
+  if each(true, false) {
+    for _ in 0..(if is_picker { each(0..3) } else { 0 }) { tab.press("tab") }
+  } else {
+    tab.point_at(role(:dialog), 5.0, 40.0)
+    tab.pointer_down()
+    tab.pointer_up()
+  }
+
+  // Escape closes the popup, so it has to come last.
+  for key in ["4", "6", "9"]
+      + fixed_commands.sorted_by(it => it.id == :cancel).map(it => "{it.keys}") {
+    expect tab.is_visible(role(:dialog))
+    tab.press(key.replace("mod", "ctrl"))
+    expect counts(tab) == [0, 3, 177] and tab.attribute(css(".tip"), "cx") == tip
+  }
+
+  expect not tab.is_visible(role(:dialog))
+}
+
+test "the keys work from each button of the top bar" {
+  tab = open_tab("/?desert=2")
+  for index, button in [
+    "Previous desert",
+    css(".current"),
+    "Next desert",
+    "Copy a link to this run",
+    "Turn sound off",
+    "How to play",
+  ] {
+    tab.press_in(button, "up")
+    expect dominoes(tab) == index + 2
+  }
+}
+
+// At either end of the deserts, the button is disabled while it has the focus.
+test "the keys work just after a step to another desert" {
+  browser_only()
+  (from, button) = each((1, "Next desert"), (998, "Next desert"), (2, "Previous desert"))
+  tab = open_tab("/?desert={from}")
+  tab.click(button)
+  tab.press("up")
+  expect dominoes(tab) == 2
 }
