@@ -1,4 +1,4 @@
-import test_tabs { browser_only, css, open_tab, role, wait }
+import test_tabs { css, open_tab, role, wait }
 
 import ../player { counts, dominoes, draw, move_through, pull, start }
 import ../rules/layout { Layout }
@@ -159,7 +159,6 @@ test "the keys work from each button of the top bar" {
 
 // At either end of the deserts, the button is disabled while it has the focus.
 test "the keys work just after a step to another desert" {
-  browser_only()
   (from, button) = each((1, "Next desert"), (998, "Next desert"), (2, "Previous desert"))
   tab = open_tab("/?desert={from}")
   tab.click(button)

@@ -4,6 +4,7 @@ import widgets/menus
 import ../rules/puzzle { DesertNumber, last_number }
 import ../state/address
 import ../state/game
+import ../state/keys
 import ../state/saves
 import ./results { Stars }
 
@@ -17,12 +18,19 @@ pub view DesertPicker() {
     >
       <Icon name={icons.chevron_left}/>
     </button>
-    <menus.Popover class="ghost current" popup_label="Choose a desert">
-      view label() {
-        "Desert {game.number}" <Stars count={saves.best_stars(game.number)}/>
-      }
-      <NumberForm/>
-    </menus.Popover>
+    // No key gets from the popup to the game. Its button is in here too, so that hands its keys on.
+    <div on.keydown={event.stop_propagation()}>
+      <menus.Popover
+        class="ghost current"
+        popup_label="Choose a desert"
+        on.keydown={keys.press(event)}
+      >
+        view label() {
+          "Desert {game.number}" <Stars count={saves.best_stars(game.number)}/>
+        }
+        <NumberForm/>
+      </menus.Popover>
+    </div>
     <button
       class="ghost icon"
       aria-label="Next desert"
