@@ -128,7 +128,24 @@ pub fn Layout.stand(edit self, pusher: Int, spot: Spot, as_fork: Bool = false) -
   true
 }
 
+// These are the only reasons to refuse a tile. The number of lines isn't one of them.
+pub spec fn fits(layout: Layout, pusher: Int, spot: Spot) -> Bool {
+  before = layout.tiles.get(pusher) else return false
+  gap = Gap { from: before.spot, to: spot }
+  layout.tiles.size < layout.desert.tile_count
+    and before.gong is none
+    and layout.desert.has_sand_at(spot)
+    and spot.is_within(longest_gap, before.spot)
+    and (every tile in layout.tiles { not spot.is_within(clearance, tile.spot) })
+    and layout.tiles.count(tile => tile.gap().crosses(gap)) <= 1
+    and (every tile in layout.tiles {
+      if tile.gap().crosses(gap) { tile.rival is none }
+    })
+}
+
 pub fn Layout.can_stand(self, pusher: Int, spot: Spot) -> Bool {
+  claim result == fits(self, pusher, spot)
+
   before = @tiles.get(pusher) else return false
   @boxed > 0
     and before.gong is none
@@ -147,6 +164,7 @@ fn Layout.has_way_for(self, gap: Gap) -> Bool {
 fn Layout.crossed_by(self, gap: Gap) -> List<Int> {
   claim every index in result { 0 <= index < @tiles.size }
   claim every index, tile in @tiles { result.has(index) == tile.gap().crosses(gap) }
+  claim result.size == @tiles.count(tile => tile.gap().crosses(gap))
 
   var crossed = List<Int>()
   for index, tile in @tiles {

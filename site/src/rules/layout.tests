@@ -3,7 +3,7 @@ import random
 import ./desert { Gong }
 import ./dunes { Dunes }
 import ./notation
-import ./samples { at, level_desert, two_forks_on_one_tile }
+import ./samples { at, feather, level_desert, two_forks_on_one_tile }
 import ./wave
 
 // A line of four tiles going east, and a fork of two that leaves the second and comes back over it.
@@ -46,6 +46,11 @@ test "a tile needs a pusher within reach, and room to stand" {
   expect layout.can_stand(3, at(182, 300)) and not layout.can_stand(3, at(183, 300))
   expect layout.can_stand(3, at(168, 300)) and not layout.can_stand(3, at(167, 300))
   expect not layout.can_stand(each(-1, 6), at(176, 300))
+}
+
+test "a tile that fits is accepted, even as the 42nd line" {
+  layout = feather()
+  expect layout.tiles.size == 64 and layout.line_count() == 42
 }
 
 test "an empty box gives no more tiles" {

@@ -2,6 +2,7 @@
 import ./desert { Desert, Gong, Rock, TileCount }
 import ./dunes { Dunes }
 import ./layout { Layout }
+import ./puzzle
 import ./spot { Spot, rounded }
 import ./stroke { Stroke }
 
@@ -29,6 +30,17 @@ pub fn two_forks_on_one_tile() -> Layout {
     (0, at(118, 300)), (1, at(136, 300)), (0, at(112, 285)), (1, at(133, 311)), (1, at(133, 289)),
   ] {
     expect layout.stand(pusher, spot)
+  }
+
+  layout
+}
+
+// In the first desert, a line of 21 tiles after the first, with two more on each of those.
+pub fn feather() -> Layout {
+  var layout = Layout(puzzle.generate(1).desert)
+  for k in 1..=21 { expect layout.stand(k - 1, at(94 + 18 * k, 291)) }
+  for k in 1..=21 {
+    for y in [281, 301] { expect layout.stand(k, at(108 + 18 * k, y)) }
   }
 
   layout

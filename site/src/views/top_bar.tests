@@ -1,7 +1,8 @@
 import test_tabs { css, open_tab }
 
-import ../player { dominoes, draw, gong_4, play_to_end, start, timings }
+import ../player { counts, dominoes, draw, gong_4, play_to_end, start, timings }
 import ../rules/puzzle
+import ../rules/samples
 
 with test_tabs
 
@@ -30,6 +31,14 @@ test "a shared solution earns no stars, and doesn't replace the player's own til
   expect tab.is_visible("Perfect time!") and tab.name_of(css(".picker .stars")) == "0 of 3 stars"
   if each(true, false) { tab.click("Undo") } else { tab.reload() }
   expect dominoes(tab) == 11
+}
+
+test "a link with 42 lines opens and plays, and a drag can add another" {
+  tab = open_tab("/?desert=1#{notation.write(samples.feather())}")
+  play_to_end(tab)
+  expect counts(tab) == [64, 0, 116]
+  draw(tab, [start, (110, 340)])
+  expect counts(tab) == [0, 66, 114]
 }
 
 test "a damaged link says so" {
