@@ -61,3 +61,11 @@ test "the mirage shows a way through, without using any tiles" {
   tab.click("Show me a way")
   expect tab.count(css(".mirage")) == 0
 }
+
+test "on a phone, a forecast's dots lead to its gong" {
+  tab = open_tab("/")
+  tab.resize(390, 800)
+  tab.press("up")
+  gong = tab.bounding_boxes(css(".gong"))[0]
+  expect tab.bounding_boxes(css(".forecast")).any(dot => dot.overlaps(gong))
+}
