@@ -1,6 +1,6 @@
-import test_tabs { css, open_tab }
+import test_tabs { BrowserTab, css, open_tab }
 
-import ../player { counts, draw, gong_4, play_to_end, pull, start }
+import ../player { board, counts, draw, gong_4, play_to_end, pull, start }
 
 with test_tabs
 
@@ -68,4 +68,33 @@ test "on a phone, a forecast's dots lead to its gong" {
   tab.press("up")
   gong = tab.bounding_boxes(css(".gong"))[0]
   expect tab.bounding_boxes(css(".forecast")).any(dot => dot.overlaps(gong))
+}
+
+// The middle of each mark, as a fraction of the desert's width and height on the screen.
+fn places(tab: BrowserTab, mark: Str) -> List<(F64, F64)> {
+  sand = tab.bounding_box(board)
+  boxes = tab.bounding_boxes(css(mark))
+  expect not boxes.is_empty()
+  boxes.map(
+    box => (
+      (box.x + box.width / 2.0 - sand.x) / sand.width,
+      (box.y + box.height / 2.0 - sand.y) / sand.height,
+    )
+  )
+}
+
+test "every kind of mark turns with the desert" {
+  set_time_limit(120s)
+  tab = open_tab("/")
+  draw(tab, [start, (600, 291), (580, 400)])
+  draw(tab, [(130, 291), (260, 400), (330, 410), (380, 390), (410, 340), (430, 200)])
+  draw(tab, [start, (180, 230)])
+  tab.click("Show me a way")
+  marks = [".tip", ".crossing", ".mirage", ".beat-mark circle", ".sharp", ".blocked", ".forecast"]
+  wide = marks.flat_map(mark => places(tab, mark))
+  tab.resize(390, 800)
+  upright = marks.flat_map(mark => places(tab, mark))
+  for i, (x, y) in wide {
+    expect (upright[i].0 - (1.0 - y)).abs() < 0.01 and (upright[i].1 - x).abs() < 0.01
+  }
 }
