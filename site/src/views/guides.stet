@@ -68,7 +68,7 @@ view Outlook() {
     verdict = forecast.timing.verdict()
     lead = if forecast.path.is_empty() { "Will ring on" } else { "→" }
     for i, spot in forecast.path key i {
-      <circle class="forecast" cx={spot.x} cy={spot.y} r="2.2"/>
+      <circle class="forecast" transform={camera.standing_at(spot)} r="2.2"/>
     }
     <Tag spot={forecast.gong} below={-56} text="{lead} {beat} · {verdict.label}" verdict={verdict}/>
   }
