@@ -9,34 +9,35 @@ It's written in Stet, whose pages are experimental. It has been tried only in Ch
     stet prove          # proves the claims
     stet release        # writes the site to site/dist
 
-## Questions for the owner
-
-- **Should changing a link's run replace your own tiles?** It does, with a warning, and Undo brings them back only until you leave the desert or make 200 more changes. Keeping both would take a second save for each desert, and a way to choose between them.
-- **Should a friend's solution earn stars?** It does after any change, even one spare tile. The alternative is no stars until its tiles have all been cleared.
-- **Is it a crossing when a line's last tile falls over another line onto its gong?** It isn't, so both waves go on. Making it one would change some saved runs.
-- **Should a crossing be timed at the point where the lines meet?** It's timed at the first tile beyond, so a wave that's ahead there by less than a tile can lose. Changing that would change some saved runs too.
-- **Should links have a checksum?** A link that's cut short exactly between two tiles, as about one cut in five is, opens as a shorter run with no warning.
-- **Should an interrupted touch keep its tiles?** The whole drag is dropped, as it is by Escape, and Redo can't bring it back.
-
 ## How to play
 
 - **Drag from any tile** to carry its line on, or to fork it. Drag back along a line to pick it up. A press on bare sand or on a gong leads the unfinished line there.
 - **Watch the forecasts.** While you draw, each gong that you could go straight to shows when it would ring. Wander until that's its beat, and then press the gong.
 - **Push.** The run plays to a drum, and shows each gong's timing. Drag along the beats to wind it back.
 - You get a star if every gong rings, two if all are within a quarter of a beat, and three if all are within a tenth. "Show me a way" lays a mirage of one solution on the sand.
-- The browser keeps each desert's tiles and best stars, and the share button copies a link to your run. "How to play" lists the keys, which can play the whole game. A gong's number leads the line to it.
+- The browser keeps each desert's tiles and best stars, and the share button copies a link to your run. "How to play" lists the keys, which can play the whole game. A gong's number leads the line to it. No key acts on the desert from inside the help or the desert picker's popup.
+
+## A run from a link
+
+- A link's run is **borrowed**, even if it's the same as yours. You can change it, push it and copy a link to it, but it isn't saved and earns no stars. A notice by the Push button says so, and warns you if keeping it would replace tiles of your own.
+- "Keep this run" makes the tiles on the sand yours, and saves them. "Back to my tiles" puts yours back on the sand. Each stands the tiles up, and is one step of Undo. Undoing "Keep this run" puts your earlier tiles back in the save, and the run is borrowed again.
+- If you have tiles of your own in that desert, beyond the first, the run stays borrowed however much you change it, even by Clear. If you haven't, your first change keeps it.
+- A run that you've kept earns stars from its next push, changed or not.
+- A reload, or leaving the desert and coming back, shows your own tiles.
+- Links have no checksum, so one that's cut between two tiles opens as a shorter run.
 
 ## Where the brief was open
 
 - The push is beat 0, and a beat is 600 ms. That's eight tiles on level sand. Going down gives back at most a third of what the same climb costs.
 - A bend is sharp if a tile is turned more than 40° from the one before. A drag's first five tiles are steered to stay within that, so no fork can leave the inside of a very tight curve.
-- A wave reaches a crossing when it would strike the first tile beyond it. Lines that go the same way along exactly the same stretch cross there. A line can cross itself, but a third line can't use a crossing.
+- A wave reaches a crossing when it would strike the first tile beyond it, so one that's ahead by less than a tile where the lines meet can lose. Lines that go the same way along exactly the same stretch cross there. A line can cross itself, but a third line can't use a crossing.
 - A line keeps its age when it's carried on later. If picking up tiles leaves a fork as the only way on from a line, it becomes part of that line. If it leaves several, each keeps its own age.
-- A line ends at its gong, and a gong rings only for the first line to strike it.
+- A line ends at its gong, and a gong rings only for the first line to strike it. A last tile that falls over another line onto its gong makes no crossing, so both waves go on.
 - The first tile comes out of the box too, and can't be picked up.
-- A run from a link earns no stars, and isn't saved over your own, until you change it. Undoing that change puts your own tiles back in the save.
+- A tile that fits is accepted, however many lines there are.
+- An interrupted touch drops its whole drag, as Escape does, and Redo can't bring it back.
 - If a saved tile won't stand, the desert opens without it and those that it leads to, and says so. A link with such a tile is refused.
-- When one tab changes a desert, any other that has it open takes up those tiles, and forgets its steps of Undo.
+- When one tab changes a desert, any other that has it open takes up those tiles, and forgets its steps of Undo. A borrowed run stays on the sand, and "Back to my tiles" gives the newer ones.
 
 ## The rules, and how they're checked
 
@@ -45,6 +46,7 @@ These are **proved**, for every call that returns. Working out a run is proved t
 | Rule | Where the proof stops, and tests take over | In site/src/rules |
 |-|-|-|
 | Tiles standing, fallen and boxed add up to the starting count at every moment, and none of the three is negative. The fallen are those whose time has come. | Showing the counts. | layout.stet, tally.stet |
+| A tile is accepted exactly when it fits, however many lines there are. The box must have one, and it must stand on clear sand, apart from the others, within reach of a tile that strikes no gong. It may cross one stretch that nothing else crosses. | Which sand is clear, measuring distances, and whether two stretches cross. That a drag, a key or a link offers the tile at all. | layout.stet |
 | No tile falls twice in a run, and a fallen tile stays down for the rest of it. | Drawing the falls. | wave.stet, tally.stet |
 | When two waves reach a crossing, the earlier passes and the later stops. A tie goes to the line that was begun first. They never both pass, or both stop. | Whether two stretches of sand cross. Only those between tiles count, and not the last fall onto a gong. | laws.stet, wave.stet |
 | A line keeps its age when it's carried on, and a fork is newer than every line before it. | Telling that a tile is the end of a line, and keeping ages in a save or a link. | layout.stet |
@@ -53,7 +55,7 @@ These are **proved**, for every call that returns. Working out a run is proved t
 | The time from one tile to the next comes from the distance and the climb between their places. The steeper a climb, the slower the wave, and going down gives back at most a third. | Measuring the distance, and the climb on the dunes. | laws.stet, pace.stet |
 | A gong rings for the first tile that falls on it from where it stands, and is silent if none does. A line ends at its gong. | Working out the point where a tile's top lands, and measuring whether that's on the gong. | score.stet, desert.stet, layout.stet |
 | A run gets a star exactly when every gong rings, two when all are within a quarter of a beat, and three within a tenth. | Keeping a desert's best. | score.stet |
-| Opening links sets your own tiles aside unchanged, and no stars are saved while they're set aside. | That the page saves those tiles, and goes on setting them aside until you make a change, through Undo and Redo. | draft.stet, ../state/saves.stet |
+| Opening links sets your own tiles aside unchanged. If you have more than the first, they stay so through any change to the borrowed run, until it's kept or given back. Keeping makes the tiles on the sand yours, and giving back restores yours. No stars are saved while a run is borrowed. | That the page saves your own tiles, that only the two buttons keep a run or give it back, and that a push from before it was kept earns nothing. Undo, Redo, other tabs and the notice. | draft.stet, ../state/saves.stet |
 
 One thing is **checked on every call**: picking up stands the remaining tiles again, and panics if one doesn't fit. No test has made that happen.
 
@@ -61,7 +63,7 @@ These are **only tested**:
 
 - Each of the 999 deserts has a three-star solution that fits its box.
 - All 999 stay as they were published: the start, the box, the gongs, the rocks, and the height of the sand at 99 places.
-- How a drag becomes tiles, that a tile which fits is accepted, the forecasts, and whether a miss is called early or late.
+- How a drag becomes tiles, the forecasts, and whether a miss is called early or late.
 - A save or a link reads back as the same layout, one from the first version still plays, a link that breaks the rules is refused, and a damaged save keeps its other tiles.
 - What the page draws and does, including interrupted drags, two tabs and a phone's screen.
 
@@ -73,4 +75,4 @@ In site/src, rules/ has the game, with no vars or views. drawing/ works out the 
 
 Saves and links name a desert by its number, so a change to how deserts are made (rules/puzzle.stet, rules/dunes.stet) would spoil them. Fingerprints in rules/puzzle.tests guard against that.
 
-The page uses Stet's look, data table, undo, icons, dialog, popover, shortcuts, toasts and tooltips. It leaves out extra/zoomable, which pans by dragging and by the arrow keys, since both of those lay tiles here. On a phone, the desert is turned upright instead.
+The page uses Stet's look, data table, undo, icons, dialog, popover, shortcuts, toasts and tooltips. It leaves out extra/zoomable, which pans by dragging and by the arrow keys, since both of those lay tiles here. On a phone, the desert is turned upright instead. A borrowed run's notice isn't a toast, since that could be dismissed, or cover the desert.
