@@ -13,9 +13,19 @@ It's written in Stet, whose pages are experimental. It has been tried only in Ch
 
 - **Drag from any tile** to carry its line on, or to fork it. Drag back along a line to pick it up. A press on bare sand or on a gong leads the unfinished line there.
 - **Watch the forecasts.** While you draw, each gong that you could go straight to shows when it would ring. Wander until that's its beat, and then press the gong.
-- **Push.** The run plays to a drum, and shows each gong's timing. Drag along the beats to wind it back.
+- **Reshape** a line to mend a miss or a sharp bend. Choose that tool and drag a tile, and the line follows like a string. With any tool, comma and period pull the circled tile 6 units to the line's left and right.
+- **Push.** Until you do, the table forecasts each gong, and the push gives exactly those times. Only a push earns stars. The run plays to a drum, and shows each gong's timing. Drag along the beats to wind it back.
 - You get a star if every gong rings, two if all are within a quarter of a beat, and three if all are within a tenth. "Show me a way" lays a mirage of one solution on the sand.
 - The browser keeps each desert's tiles and best stars, and the share button copies a link to your run. "How to play" lists the keys, which can play the whole game. A gong's number leads the line to it. No key acts on the desert from inside the help or the desert picker's popup.
+
+## Reshaping
+
+- Dragging a tile pulls its **stretch**, which runs each way to a **pin**: the first tile, a tile where a fork leaves, the line's last tile, or the tenth tile away, whichever comes first. The pins are marked, and stay put. The first three kinds can't be pulled, and the page says so. A press on bare sand changes no tiles.
+- The tiles between the pins stand along a smooth curve through the pointer, at about the usual spacing, and come from the box or go back to it. They fit by the usual rules, and can make or remove crossings. Every other tile stays where it stood, on its own line, and lines keep their order of age.
+- A sharp bend in the stretch is smoothed away, and none is made at a pin or in a fork that leaves one. A last tile still strikes its gong, and no other pin starts striking one.
+- Where no shape fits, the stretch keeps the last one that did, and the page says why: too few tiles, too tight, or no room. Letting go keeps what's shown.
+- While you pull, each gong whose result would change shows its forecast on the desert, or that it would fall silent.
+- A whole drag, or one key, is one step of Undo, and is saved or stays borrowed like any other change. Escape or an interrupted touch drops a drag, and letting go where you pressed changes nothing. Reshaping after a push stands the tiles up.
 
 ## A run from a link
 
