@@ -2,6 +2,7 @@
 .results :global(table) { table-layout: fixed; }
 .results :global(:is(th, td)) { width: 33%; padding: 5px 0; background: var(--card); text-align: start; }
 .verdict { color: var(--tone); font-weight: 600; }
+.foreseen :global(td:not(:first-child)), .foreseen .verdict { font-style: italic; font-weight: 400; }
 
 .coin {
   display: inline-grid;

@@ -1,4 +1,4 @@
-// Each gong's timing, which fills in as the run goes, and the stars at its end.
+// Each gong's forecast. After a push, its timing fills in as the run goes, with stars at the end.
 import fields
 import icons { Icon }
 import extra/data_table
@@ -12,8 +12,11 @@ import ../state/playback
 data GongRow { beat: Int, rang_on: Text = "–", verdict: Text = "–", tone: Text = "" }
 GongRow is fields.Fields
 
+live is_forecast = not playback.is_pushed
+
 fn row_for(timing: Timing) -> GongRow {
-  if not timing.has_rung(playback.now) and not game.is_over { return GongRow { beat: timing.beat } }
+  is_known = @is_forecast or timing.has_rung(playback.now) or game.is_over
+  if not is_known { return GongRow { beat: timing.beat } }
   verdict = timing.verdict()
   GongRow {
     beat: timing.beat,
@@ -31,16 +34,18 @@ table summary(stars: Int) -> Str {
 }
 
 pub view Results() {
+  live heading = if @is_forecast { "Forecast" } else { "Rang on" }
+  live label = if @is_forecast { "Each gong's forecast" } else { "When each gong rang" }
   live columns = [
     data_table.column("beat", "Gong", sortable: false),
-    data_table.column("rang_on", "Rang on", sortable: false, numeric: true),
+    data_table.column("rang_on", @heading, sortable: false, numeric: true),
     data_table.column("verdict", "Timing", sortable: false),
   ]
   live rows = game.timings.map(timing => row_for(timing))
   live gongs = data_table.table(@rows, row => "{row.beat}", @columns)
 
-  <section class="results">
-    <data_table.Table table={@gongs} label="When each gong rang" cards={false}>
+  <section class="results" class.foreseen={@is_forecast}>
+    <data_table.Table table={@gongs} label={@label} cards={false}>
       view cell(row, field) {
         match field {
           "beat" => <span class="coin">"{row.beat}"</span>
@@ -53,6 +58,8 @@ pub view Results() {
       if game.is_over {
         <Stars count={game.stars}/>
         <strong>{summary(game.stars)}</strong>
+      } else if @is_forecast and not game.is_bare {
+        <span class="muted">"A forecast. Only a push earns stars."</span>
       } else {
         <span class="muted">"Ring each gong on its beat."</span>
       }

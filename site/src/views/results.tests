@@ -8,8 +8,8 @@ with test_tabs
 test "a straight line rings its gong early, and leaves the others silent" {
   tab = open_tab("/")
   draw(tab, [start, gong_4])
-  expect timings(tab) == ["4 – –", "6 – –", "9 – –"]
   tab.click("Push")
+  expect timings(tab) == ["4 – –", "6 – –", "9 – –"]
   wait(2s)
   expect timings(tab) == ["4 2.95 Early", "6 – –", "9 – –"]
   wait(1s)
@@ -30,11 +30,26 @@ test "a solution earns three stars, which the desert keeps after a worse run" {
   expect tab.name_of(css(".outcome .stars")) == "3 of 3 stars" and tab.is_visible("Perfect time!")
   expect tab.is_visible("On to desert 2")
   tab.click("Undo")
-  expect timings(tab) == ["4 – –", "6 – –", "9 – –"] and not tab.is_visible("On to desert 2")
+  expect tab.texts(css(".verdict")) == ["Silent", "Perfect", "Perfect"]
+  expect tab.is_visible("Forecast") and not tab.is_visible("On to desert 2")
   play_to_end(tab)
   expect tab.name_of(css(".outcome .stars")) == "0 of 3 stars"
   tab.reload()
   expect tab.name_of(css(".picker .stars")) == "3 of 3 stars"
+}
+
+test "before a push, with any tool, the table is a forecast, which the push makes come true" {
+  tab = open_tab("/")
+  expect timings(tab) == ["4 – Silent", "6 – Silent", "9 – Silent"]
+  tab.press("4")
+  tab.click(each("Draw", "Pick up"))
+  forecast = timings(tab)
+  expect forecast == ["4 2.95 Early", "6 – Silent", "9 – Silent"]
+  expect tab.texts(css(".results thead th")) == ["Gong", "Forecast", "Timing"]
+  expect tab.texts(css(".outcome")) == ["A forecast. Only a push earns stars."]
+  play_to_end(tab)
+  expect timings(tab) == forecast
+  expect tab.texts(css(".results thead th")) == ["Gong", "Rang on", "Timing"]
 }
 
 test "the timeline winds a run back and forth" {
