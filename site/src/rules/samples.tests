@@ -1,10 +1,13 @@
 // Deserts for tests, which are level so that their timings can be worked out by hand.
+import random { Rng }
+
 import ./desert { Desert, Gong, Rock, TileCount }
 import ./dunes { Dunes }
 import ./layout { Layout }
 import ./puzzle
 import ./spot { Spot, rounded }
 import ./stroke { Stroke }
+import ./tile { indexes }
 
 pub fn at(x: Int, y: Int) -> Spot { Spot { x, y } }
 
@@ -66,4 +69,22 @@ pub fn by_hand(path: [Spot]) -> List<Spot> {
   }
 
   moves
+}
+
+pub fn tile_at(layout: Layout, spot: Spot) -> Int {
+  layout.tiles.find_where(tile => tile.spot == spot) else panic("no tile stands there")
+}
+
+// Lines that fork, cross, bend sharply and strike gongs. Some are carried on after newer ones.
+pub fn tangle(edit rng: Rng) -> Layout {
+  gongs: List<Gong> = [Gong { spot: at(300, 200), beat: 2 }, Gong { spot: at(340, 390), beat: 3 }]
+  rocks: List<Rock> = [Rock { spot: at(200, 400), radius: 20 }]
+  var layout = Layout(level_desert(tile_count: 70, gongs: gongs, rocks: rocks))
+  for _ in 0..8 {
+    end = if rng.chance(0.4) { indexes(layout.tiles).first_where(it => layout.is_loose_end(it)) } else { none }
+    path = List.filled_by(2, _ => gongs[rng.below(2)].spot.moved(rng.below(360), rng.below(150)))
+    draw(edit layout, end else rng.below(layout.tiles.size), path[..1 + rng.below(2)])
+  }
+
+  layout
 }
