@@ -1,7 +1,8 @@
 // Steps that the page tests share.
-import test_tabs { BrowserTab, becomes_true, css }
+import test_tabs { BrowserTab, becomes_true, css, open_tab }
 
-import ./rules/puzzle
+import ./rules/notation
+import ./rules/puzzle { DesertNumber }
 
 pub const board = css(".pieces")
 
@@ -48,4 +49,30 @@ pub fn draw_solution(tab: BrowserTab) {
     path = [tiles[0].pushed_from] + tiles.map(tile => tile.spot.moved(tile.heading, 18))
     draw(tab, path.map(spot => (spot.x, spot.y)))
   }
+}
+
+// The desert's own solution, kept, with Reshape in hand.
+pub fn reshape_solution(number: DesertNumber = 1) -> BrowserTab {
+  tab = open_tab("/?desert={number}#{notation.write(puzzle.generate(number).solution)}")
+  tab.click("Keep this run")
+  tab.click("Reshape")
+  tab
+}
+
+pub fn says(tab: BrowserTab, words: Str) -> Bool { tab.has_text(css(".coach"), words) }
+
+pub fn has_tile_at(tab: BrowserTab, x: Int, y: Int) -> Bool {
+  tab.count(css(".domino[transform='translate({x} {y})']")) == 1
+}
+
+pub fn has_pins_at(tab: BrowserTab, pins: [(Int, Int)]) -> Bool {
+  tab.count(css(".pin")) == pins.size
+    and pins.all(((x, y)) => tab.count(css(".pin[cx='{x}'][cy='{y}']")) == 1)
+}
+
+// The address that the share button gives, without its host.
+pub fn copy_link(tab: BrowserTab) -> Text {
+  tab.click(test_tabs.role(:button, "Copy a link to this run"))
+  (_, some(query)) = (tab.copied() else "").cut('?') else panic("no link was copied")
+  "/?{query}"
 }

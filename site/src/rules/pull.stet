@@ -55,6 +55,10 @@ pub fn Pull.new(before: Layout, held: Int) -> Pull {
   Pull { before, held, stretch: pulled, passage: Passage(before, pulled) }
 }
 
+pub fn Pull.pins(self) -> List<Spot> { [@spot_of(@stretch.from), @spot_of(@stretch.to)] }
+
+pub fn Pull.at_rest(self) -> Shape { Shape { layout: @before, tip: @held } }
+
 pub fn Pull.shape_through(self, pointer: Spot) -> Shape {
   if not @before.desert.has_sand_at(pointer) { fail Snag.no_room }
   plans = @plans(pointer)

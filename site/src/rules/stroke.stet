@@ -27,9 +27,16 @@ const pick_reach = 28
 
 // The tile that a press is meant for.
 pub fn pick(layout: Layout, pointer: Spot) -> Int? {
-  indexes(layout.tiles)
-    .filter(index => pointer.is_within(pick_reach, layout.tiles[index].spot))
-    .min_by(index => miss(layout, index, pointer))
+  in_reach(layout, pointer).min_by(index => miss(layout, index, pointer))
+}
+
+// The tile that a pull takes hold of. This doesn't favor the end of a line, which can't be pulled.
+pub fn grasp(layout: Layout, pointer: Spot) -> Int? {
+  in_reach(layout, pointer).min_by(index => pointer.squared_distance_to(layout.tiles[index].spot))
+}
+
+fn in_reach(layout: Layout, pointer: Spot) -> List<Int> {
+  indexes(layout.tiles).filter(index => pointer.is_within(pick_reach, layout.tiles[index].spot))
 }
 
 // The tile that a drag goes on from, if it begins at `pointer` while `tip` is circled.

@@ -5,18 +5,23 @@ import widgets/toasts
 import ../rules/draft { Draft }
 import ../rules/layout { Layout }
 import ../rules/notation
+import ../rules/pull { Pull, Snag }
 import ../rules/puzzle { DesertNumber, generate }
 import ../rules/spot { Spot }
 import ../rules/score
-import ../rules/stroke { Stroke, origin, pick }
+import ../rules/stroke { Stroke, grasp, origin, pick }
 import ../rules/wave
 import ./address
 import ./playback
 import ./saves
 
-pub type Tool = draw | lift
+// A pointer this near to where it was pressed hasn't pulled, since no hand is quite steady.
+const tremor = 3
 
-data Drag { stroke: Stroke, before: Draft }
+pub type Tool = draw | lift | reshape
+
+type Grip = drawing(Stroke) | pulling(pull: Pull, pressed: Spot)
+data Drag { grip: Grip, before: Draft }
 
 pub var number: DesertNumber = address.number
 pub var puzzle = generate(@number)
@@ -25,6 +30,9 @@ var history = undo.History<Draft>.new(max_steps: 200)
 var drag: Drag? = none
 pub var tool = Tool.draw
 pub var shows_mirage = false
+
+// Why the latest pull was refused. It's shown until the player does something else.
+pub var snag: Snag? = none
 
 pub live layout = @draft.layout
 pub live tip = @draft.tip
@@ -38,6 +46,7 @@ pub live is_bare = @layout.tiles.size == 1
 pub live is_borrowed = @draft.is_borrowed()
 pub live would_replace_own = @draft.would_replace_own()
 pub live is_dragging = @drag is not none
+pub live shown_pull = if @drag?.grip is some(:pulling(held, _)) { some(held) } else { none }
 pub live can_undo = @history.can_undo()
 pub live can_redo = @history.can_redo()
 
@@ -111,7 +120,7 @@ task follow_other_tabs {
   settled = copy (@drag?.before else @draft)
   if saved == settled.own_layout() { return }
   @drag = none
-  playback.stand_up()
+  prepare_to_edit()
   @history.clear()
   @draft = Draft(saved)
   if settled.is_borrowed() { borrow(settled.layout) }
@@ -123,12 +132,16 @@ task award_stars {
   if not @draft.is_borrowed() { saves.keep_stars(@number, @draft, @stars) }
 }
 
-pub fn choose(chosen: Tool) { @tool = chosen }
+pub fn choose(chosen: Tool) {
+  @tool = chosen
+  forget_pull()
+}
 
 pub fn toggle_mirage() { @shows_mirage = not @shows_mirage }
 
 pub fn push_or_stop() {
   finish_drag()
+  forget_pull()
   if playback.is_playing { playback.stand_up() } else { playback.play(@duration) }
 }
 
@@ -139,37 +152,70 @@ pub fn press(spot: Spot) {
   was_pushed = playback.is_pushed
   prepare_to_edit()
   if was_pushed and picked is none { return }
+  if @tool == :reshape and picked is none { return }
   if @is_bare { @tool = :draw }
   match @tool {
+    :reshape => if grasp(@layout, spot) is some(index) { begin_pull(index, spot) }
     :lift => if picked is some(index) { lift(index) }
     :draw => if origin(@layout, @tip, spot) is some(from) { begin_drag(from, spot) }
   }
 }
 
 fn begin_drag(from: Int, spot: Spot) {
-  @drag = Drag { stroke: Stroke { tip: from }, before: @draft }
+  @drag = Drag { grip: :drawing(Stroke { tip: from }), before: @draft }
   drag_to(spot)
+}
+
+fn begin_pull(index: Int, pressed: Spot) {
+  before = copy @draft
+  @draft.tip = index
+  held = Pull(@layout, index) catch reason {
+    @snag = reason
+    return
+  }
+
+  @drag = Drag { grip: :pulling(held, pressed), before }
 }
 
 pub fn drag_to(spot: Spot) {
   if edit @drag is some(held) {
-    held.stroke.follow(edit @draft.layout, spot)
-    @draft.tip = held.stroke.tip
+    match edit held.grip {
+      :drawing(stroke) => {
+        stroke.follow(edit @draft.layout, spot)
+        @draft.tip = stroke.tip
+      }
+      :pulling(pulled, pressed) => {
+        is_still = spot.is_within(tremor, pressed)
+        shape = (if is_still { pulled.at_rest() } else { pulled.shape_through(spot) }) catch reason {
+          @snag = reason
+          return
+        }
+
+        @snag = none
+        @draft.layout = shape.layout
+        @draft.tip = shape.tip
+      }
+    }
   }
 }
 
+fn forget_pull() { @snag = none }
+
 pub fn finish_drag() {
   held = @drag.take() else return
+  forget_pull()
   record_change(held.before)
 }
 
 pub fn cancel_drag() {
+  forget_pull()
   held = @drag.take() else return
   @draft = held.before
 }
 
 fn prepare_to_edit() {
   finish_drag()
+  forget_pull()
   playback.stand_up()
 }
 

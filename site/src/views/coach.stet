@@ -1,6 +1,7 @@
 // One sentence that says what to try next.
 import icons { Icon }
 
+import ../rules/pull { Snag }
 import ../rules/score { Timing }
 import ../rules/tile { indexes, is_after_sharp_bend }
 import ../state/game
@@ -10,7 +11,17 @@ pub view Coach() {
   <p class="coach" role="status"><Icon name={icons.compass}/><span>{advice()}</span></p>
 }
 
+table explanation(snag: Snag) -> Str {
+  :fixed(:first_tile) => "The first tile can't be pulled. Try one further along the line."
+  :fixed(:fork)       => "A tile where a fork leaves can't be pulled. Try one to either side of it."
+  :fixed(:last_tile)  => "A line's last tile can't be pulled. Try one further back."
+  :too_few_tiles      => "There are too few tiles in the box to pull the line that far."
+  :too_tight          => "That's too tight: the line would have to bend sharply to get there."
+  :no_room            => "There's no room for the line there."
+}
+
 fn advice() -> Text {
+  if game.snag is some(snag) { return explanation(snag) }
   if game.is_bare and game.shows_mirage {
     return "The mirage shows one way to ring every gong in time. Trace it, or find your own."
   }

@@ -1,10 +1,8 @@
-import test_tabs { BrowserTab, css, open_tab }
+import test_tabs { open_tab }
 
-import ../player { draw, gong_4, start }
+import ../player { draw, gong_4, says, start }
 
 with test_tabs
-
-fn says(tab: BrowserTab, words: Str) -> Bool { tab.has_text(css(".coach"), words) }
 
 test "the advice follows a first line to its gong" {
   tab = open_tab("/")

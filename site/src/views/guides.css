@@ -1,6 +1,7 @@
 text { font-size: 13px; font-weight: 800; text-anchor: middle; }
 .crossing { stroke: #fbf0d9; stroke-width: 20; stroke-linecap: round; }
 .tip { fill: #fffbe866; stroke: #fffbe8; stroke-width: 2; }
+.pin { fill: #ffcf5e; stroke: #4d2430; stroke-width: 2.5; }
 .forecast { fill: #4d2430; opacity: 0.6; }
 .beat-mark circle { fill: #fff6df; opacity: 0.85; }
 .beat-mark text { fill: #5e3410; }

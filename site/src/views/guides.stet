@@ -1,4 +1,5 @@
 // The marks on the sand that help someone to plan a run.
+import ../rules/pull { Snag }
 import ../rules/spot { Spot }
 import ../rules/survey
 import ../rules/tile { Tile, is_after_sharp_bend }
@@ -24,6 +25,9 @@ pub view GroundMarks() {
         y2={tile.spot.y}
       />
     }
+  }
+  for i, pin in game.shown_pull?.pins() else [] key i {
+    <circle class="pin" cx={pin.x} cy={pin.y} r="14"/>
   }
   if not playback.is_pushed { <circle class="tip" cx={@tip.x} cy={@tip.y} r="15"/> }
 }
@@ -55,9 +59,17 @@ pub view Guides() {
   } else if not playback.is_pushed {
     <Outlook/>
   }
-  if game.is_dragging {
-    <Tag spot={@tiles[game.tip].spot} below={-44} text="{game.layout.boxed} left"/>
+  if game.is_dragging or game.snag is not none {
+    text = if game.snag is some(snag) { "{in_brief(snag)}" } else { "{game.layout.boxed} left" }
+    <Tag spot={@tiles[game.tip].spot} below={-44} text={text}/>
   }
+}
+
+table in_brief(snag: Snag) -> Str {
+  :fixed(_) => "Can't be pulled"
+  :too_few_tiles => "Too few tiles"
+  :too_tight => "Too tight"
+  :no_room => "No room"
 }
 
 view Outlook() {

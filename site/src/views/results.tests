@@ -42,7 +42,7 @@ test "before a push, with any tool, the table is a forecast, which the push make
   tab = open_tab("/")
   expect timings(tab) == ["4 – Silent", "6 – Silent", "9 – Silent"]
   tab.press("4")
-  tab.click(each("Draw", "Pick up"))
+  tab.click(each("Draw", "Pick up", "Reshape"))
   forecast = timings(tab)
   expect forecast == ["4 2.95 Early", "6 – Silent", "9 – Silent"]
   expect tab.texts(css(".results thead th")) == ["Gong", "Forecast", "Timing"]

@@ -11,6 +11,9 @@ pub view Tools() {
       <button aria-pressed={game.tool == :lift} on.click={game.choose(:lift)}>
         <Icon name={icons.eraser}/>"Pick up"
       </button>
+      <button aria-pressed={game.tool == :reshape} on.click={game.choose(:reshape)}>
+        <Icon name={icons.spline}/>"Reshape"
+      </button>
     </div>
     <div>
       <button class="ghost" disabled={not game.can_undo} on.click={game.go_back()}>
