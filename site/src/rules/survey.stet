@@ -39,3 +39,11 @@ fn forecast(layout: Layout, tip: Int, gong: Int) -> Forecast? {
   if timing.rings_at is none { return none }
   Forecast { gong: spot, path: trial.tiles[layout.tiles.size..].map(tile => tile.spot), timing }
 }
+
+// A forecast for each gong that would ring at another time than it did `before`, or fall silent.
+pub fn changes(layout: Layout, before: [Timing], after: [Timing]) -> List<Forecast> {
+  List
+    .filled_by(after.size, gong => gong)
+    .filter(gong => after[gong] != before[gong])
+    .map(gong => Forecast { gong: layout.desert.gongs[gong].spot, path: [], timing: after[gong] })
+}

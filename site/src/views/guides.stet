@@ -1,8 +1,10 @@
 // The marks on the sand that help someone to plan a run.
 import ../rules/pull { Snag }
+import ../rules/score
 import ../rules/spot { Spot }
-import ../rules/survey
+import ../rules/survey { Forecast }
 import ../rules/tile { Tile, is_after_sharp_bend }
+import ../rules/wave
 import ../state/camera
 import ../state/game
 import ../state/playback
@@ -66,24 +68,36 @@ pub view Guides() {
 }
 
 table in_brief(snag: Snag) -> Str {
-  :fixed(_) => "Can't be pulled"
+  :fixed(_)      => "Can't be pulled"
   :too_few_tiles => "Too few tiles"
-  :too_tight => "Too tight"
-  :no_room => "No room"
+  :too_tight     => "Too tight"
+  :no_room       => "No room"
 }
 
 view Outlook() {
-  live forecasts = survey.forecasts(game.layout, game.tip)
+  live unpulled = game.shown_pull.map(it => score.timings(it.before, wave.topple(it.before.tiles)))
+  live forecasts = match @unpulled {
+    some(before) => survey.changes(game.layout, before, game.timings)
+    none => survey.forecasts(game.layout, game.tip)
+  }
 
   for forecast in @forecasts key forecast.timing.beat {
-    beat = forecast.timing.beat_rung() else continue
-    verdict = forecast.timing.verdict()
-    lead = if forecast.path.is_empty() { "Will ring on" } else { "→" }
     for i, spot in forecast.path key i {
       <circle class="forecast" transform={camera.standing_at(spot)} r="2.2"/>
     }
-    <Tag spot={forecast.gong} below={-56} text="{lead} {beat} · {verdict.label}" verdict={verdict}/>
+    <Tag
+      spot={forecast.gong}
+      below={-56}
+      text={caption(forecast)}
+      verdict={forecast.timing.verdict()}
+    />
   }
+}
+
+fn caption(forecast: Forecast) -> Text {
+  beat = forecast.timing.beat_rung() else return "Will fall silent"
+  lead = if forecast.path.is_empty() { "Will ring on" } else { "→" }
+  "{lead} {beat} · {forecast.timing.verdict().label}"
 }
 
 fn trail(tiles: [Tile]) -> Text {

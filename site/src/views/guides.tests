@@ -1,6 +1,8 @@
 import test_tabs { BrowserTab, css, open_tab }
 
-import ../player { board, counts, draw, gong_4, play_to_end, pull, start }
+import ../player {
+  board, counts, draw, gong_4, move_through, play_to_end, pull, reshape_solution, start, timings,
+}
 
 with test_tabs
 
@@ -28,6 +30,20 @@ test "a press on a gong's face makes its forecast come true, even with a tile be
   forecast = tab.texts(css(".tag"))[0]
   draw(tab, [(521, 245)])
   expect tab.texts(css(".tag")) == [forecast.replace("→", "Will ring on")]
+}
+
+test "a pull forecasts just the gongs that it would change, and a push agrees" {
+  set_time_limit(120s)
+  tab = reshape_solution()
+  pull(tab, [(285, 229)])
+  expect tab.texts(css(".tag")) == ["63 left"]
+  move_through(tab, [(385, 304)])
+  shown = tab.texts(css(".tag[data-verdict]"))
+  tab.pointer_up()
+  play_to_end(tab)
+  [silent, late, same] = timings(tab) else panic("the desert has three gongs")
+  expect silent == "4 – Silent" and late.ends_with("Late") and same == "9 8.95 Perfect"
+  expect shown == ["Will fall silent", "Will ring on {late[2..6]} · Late"]
 }
 
 test "a drag says how many tiles are left" {
