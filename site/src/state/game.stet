@@ -5,7 +5,7 @@ import widgets/toasts
 import ../rules/draft { Draft }
 import ../rules/layout { Layout }
 import ../rules/notation
-import ../rules/pull { Pull, Snag }
+import ../rules/pull { Pull, Shape, Snag }
 import ../rules/puzzle { DesertNumber, generate }
 import ../rules/spot { Spot }
 import ../rules/score
@@ -34,6 +34,9 @@ pub var shows_mirage = false
 // Why the latest pull was refused. It's shown until the player does something else.
 pub var snag: Snag? = none
 
+// A key's pull is over at once, so its pins and forecasts stay for as long as a snag does.
+var key_pull: Pull? = none
+
 pub live layout = @draft.layout
 pub live tip = @draft.tip
 pub live desert = @puzzle.desert
@@ -46,7 +49,7 @@ pub live is_bare = @layout.tiles.size == 1
 pub live is_borrowed = @draft.is_borrowed()
 pub live would_replace_own = @draft.would_replace_own()
 pub live is_dragging = @drag is not none
-pub live shown_pull = if @drag?.grip is some(:pulling(held, _)) { some(held) } else { none }
+pub live shown_pull = if @drag?.grip is some(:pulling(held, _)) { some(held) } else { @key_pull }
 pub live can_undo = @history.can_undo()
 pub live can_redo = @history.can_redo()
 
@@ -186,20 +189,24 @@ pub fn drag_to(spot: Spot) {
       }
       :pulling(pulled, pressed) => {
         is_still = spot.is_within(tremor, pressed)
-        shape = (if is_still { pulled.at_rest() } else { pulled.shape_through(spot) }) catch reason {
+        show(if is_still { pulled.at_rest() } else { pulled.shape_through(spot) }) catch reason {
           @snag = reason
-          return
         }
-
-        @snag = none
-        @draft.layout = shape.layout
-        @draft.tip = shape.tip
       }
     }
   }
 }
 
-fn forget_pull() { @snag = none }
+fn show(shape: Shape) {
+  @snag = none
+  @draft.layout = shape.layout
+  @draft.tip = shape.tip
+}
+
+fn forget_pull() {
+  @snag = none
+  @key_pull = none
+}
 
 pub fn finish_drag() {
   held = @drag.take() else return
@@ -234,6 +241,19 @@ pub fn lead_to(spot: Spot) {
   prepare_to_edit()
   begin_drag(@tip, spot)
   finish_drag()
+}
+
+// Pulls the tile at the tip this far to the line's right, or to its left if that's negative.
+pub fn pull_aside(distance: Int) {
+  prepare_to_edit()
+  before = copy @draft
+  circled = before.layout.tiles[@tip]
+  {
+    held = Pull(@layout, @tip)
+    show(held.shape_through(circled.spot.moved(circled.heading + 90, distance)))
+    @key_pull = held
+  } catch reason { @snag = reason }
+  record_change(before)
 }
 
 pub fn move_tip(steps: Int) {

@@ -8,6 +8,9 @@ import ./game
 const steering = 15
 const tight_steering = 36
 
+// How far one press pulls a tile.
+const pull_distance = 6
+
 pub type Move =
   | ahead
   | left
@@ -18,6 +21,8 @@ pub type Move =
   | back
   | previous_tile
   | next_tile
+  | pull_left
+  | pull_right
   | push
   | undo
   | redo
@@ -32,6 +37,8 @@ const fixed_commands: List<Command<Move>> = [
   Command { id: Move.back, label: "Pick up from the circled tile on", keys: "down" },
   Command { id: Move.previous_tile, label: "Circle an earlier tile, to fork from", keys: "[" },
   Command { id: Move.next_tile, label: "Circle a later tile", keys: "]" },
+  Command { id: Move.pull_left, label: "Pull the circled tile to the line's left", keys: "," },
+  Command { id: Move.pull_right, label: "Pull it to the line's right", keys: "." },
   Command { id: Move.push, label: "Push, or stop", keys: "p" },
   Command { id: Move.undo, label: "Undo", keys: "mod+z" },
   Command { id: Move.redo, label: "Redo", keys: "mod+shift+z" },
@@ -59,6 +66,8 @@ pub fn press(event: KeyEvent) {
     :back => game.lift(game.tip)
     :previous_tile => game.move_tip(-1)
     :next_tile => game.move_tip(1)
+    :pull_left => game.pull_aside(-pull_distance)
+    :pull_right => game.pull_aside(pull_distance)
     :push => game.push_or_stop()
     :undo => game.go_back()
     :redo => game.go_forward()

@@ -1,6 +1,8 @@
-import test_tabs { css, open_tab, role, wait }
+import test_tabs { BrowserTab, css, open_tab, role, wait }
 
-import ../player { counts, dominoes, draw, move_through, pull, start }
+import ../player {
+  counts, dominoes, draw, has_pins_at, has_tile_at, move_through, pull, says, start, timings,
+}
 import ../rules/layout { Layout }
 import ../rules/notation
 import ../rules/puzzle
@@ -63,6 +65,57 @@ test "on any screen, the help has a key for each gong, which lays what a press o
     expect (tab.copied() else "").ends_with("#{notation.write(pressed)}")
     tab.press("ctrl+z")
   }
+}
+
+// Leads a line to gong 4, and circles the tile at (292, 259).
+fn circle_the_middle() -> BrowserTab {
+  tab = open_tab("/")
+  tab.press("4")
+  for _ in 0..11 { tab.press("[") }
+  tab
+}
+
+fn circled(tab: BrowserTab) -> List<Int?> {
+  ["cx", "cy"].map(name => tab.attribute(css(".tip"), name)?.to_int())
+}
+
+test "with any tool, comma and period pull the circled tile 6 units aside, as a saved step" {
+  set_time_limit(120s)
+  (tool, key, x, y) =
+    each(("Draw", ",", 291, 253), ("Pick up", ".", 293, 265), ("Reshape", ".", 293, 265))
+  tab = circle_the_middle()
+  tab.click(tool)
+  tab.press(key)
+  expect circled(tab) == [x, y] and has_pins_at(tab, [(112, 288), (472, 235)])
+  expect has_tile_at(open_tab("/"), x, y)
+  tab.press("ctrl+z")
+  expect circled(tab) == [292, 259] and has_pins_at(tab, []) and timings(tab)[0] == "4 2.95 Early"
+}
+
+test "ten periods pull a line well aside, and its gong is still forecast to ring" {
+  set_time_limit(120s)
+  tab = circle_the_middle()
+  for _ in 0..10 { tab.press(".") }
+  expect circled(tab)[1] is some(y) and y > 295
+  expect tab.texts(css(".tag")) == ["Will ring on {timings(tab)[0][2..6]} · Early"]
+}
+
+test "a key's pull after a push stands the tiles up" {
+  tab = circle_the_middle()
+  tab.press("p")
+  wait(300ms)
+  tab.press(".")
+  expect counts(tab) == [0, 23, 157] and circled(tab) == [293, 265]
+}
+
+test "a key that can't pull says why, and is no step of Undo" {
+  tab = open_tab("/")
+  for key in ["up", "up", "."] { tab.press(key) }
+  expect says(tab, "last tile can't be pulled")
+  tab.press("[")
+  expect not says(tab, "can't be pulled")
+  tab.press("ctrl+z")
+  expect dominoes(tab) == 2
 }
 
 test "Escape or Undo in the middle of a drag ends it, and takes it back" {
