@@ -36,20 +36,32 @@ fn advice() -> Text {
     return "Press a tile to put it back in the box, with all those after it."
   }
 
-  if game.stars > 0 { return "Every gong has a line. Give it a push!" }
-  way_to_silent_gong()
+  if game.stars == 3 { return "Every gong has a line. Give it a push!" }
+  if game.stars == 0 { return way_to_silent_gong() }
+  if game.tool == :reshape { return how_to_reshape }
+  "Every gong has a line. Give it a push, or Reshape any that will miss its beat."
 }
+
+const how_to_reshape =
+  "Drag a tile to pull its line like a string, until the forecast meets the beat."
 
 fn way_to_silent_gong() -> Str {
   tiles = game.layout.tiles
+  will_miss = game.timings.any(timing => timing.verdict() is :early | :late | :on_beat)
   if indexes(tiles).any(index => is_after_sharp_bend(tiles, index)) {
-    "The bend at the warning sign is too sharp. Drag back along the line, and take it wider."
+    "The bend at the warning sign is too sharp. Pull a tile there with Reshape to smooth it."
   } else if game.run.fates.any(fate => fate is :blocked(_)) {
     "Only the first wave gets through a crossing. The other stops at the red cross."
+  } else if game.tool == :reshape and will_miss {
+    how_to_reshape
   } else if game.layout.boxed == 0 {
     "The box is empty. Fork later, so that your lines share more of their tiles."
+  } else if game.tool == :reshape {
+    "Drag a tile to pull its line, or choose Draw to lead one to a silent gong."
   } else if game.layout.is_loose_end(game.tip) {
     "Wander until a gong's forecast meets its beat. Then let go, and press that gong."
+  } else if will_miss {
+    "Drag from any tile to fork a new line, or Reshape one that misses its beat."
   } else {
     "Drag from any tile to fork a new line toward another gong."
   }
@@ -60,8 +72,8 @@ fn review(timings: [Timing]) -> Text {
   if worst.verdict() == :perfect {
     "Beautifully done. Drag along the beats to watch it again, or try the next desert."
   } else if worst.has_rung(worst.due()) {
-    "Gong {worst.beat} rang early. Make its line longer, or take it over a dune."
+    "Gong {worst.beat} rang early. Reshape its line to make it longer, or take it over a dune."
   } else {
-    "Gong {worst.beat} rang late. Make its line shorter, or keep it to level sand."
+    "Gong {worst.beat} rang late. Reshape its line to make it shorter, or keep it to level sand."
   }
 }

@@ -1,6 +1,6 @@
 import test_tabs { open_tab }
 
-import ../player { draw, gong_4, says, start }
+import ../player { draw, gong_4, play_to_end, reshape_solution, says, start }
 
 with test_tabs
 
@@ -10,13 +10,13 @@ test "the advice follows a first line to its gong" {
   draw(tab, [start, (200, 280)])
   expect says(tab, "Wander until")
   draw(tab, [gong_4])
-  expect says(tab, "fork a new line")
+  expect says(tab, "fork a new line") and says(tab, "Reshape")
 }
 
 test "the advice explains each way of getting stuck" {
   tab = open_tab("/")
   draw(tab, [start, (294, 291), (274, 400)])
-  expect says(tab, "too sharp")
+  expect says(tab, "too sharp") and says(tab, "Reshape")
   tab.click("Clear")
   for click in [(500, 400), (300, 550), (300, 150)] { draw(tab, [click]) }
   expect says(tab, "Only the first wave")
@@ -28,6 +28,18 @@ test "the advice explains each way of getting stuck" {
   }
 
   expect says(tab, "The box is empty")
+}
+
+test "the advice for a miss is to reshape, before a push and after it" {
+  set_time_limit(120s)
+  tab = reshape_solution()
+  expect says(tab, "Give it a push!")
+  draw(tab, [(548, 365), (548, 420)])
+  expect says(tab, "pull its line like a string")
+  tab.click("Draw")
+  expect says(tab, "Reshape any that will miss")
+  play_to_end(tab)
+  expect says(tab, "Gong 9 rang early. Reshape its line")
 }
 
 test "a review is of the worst gong" {

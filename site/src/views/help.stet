@@ -26,6 +26,22 @@ view Rules() {
       " to carry a line on or to fork it. Drag back along a line to pick it up again."
     </p>
     <p>
+      <b>"Reshape"</b>
+      " pulls a line like a string. Drag a tile, and the stretch between its two gold pins follows,"
+      " taking tiles from the box or returning them, and smoothing any sharp bend. A pin is the"
+      " tenth tile away, or a nearer one that can't be pulled: the first, a fork's or a line's last."
+      " With too few tiles, too tight a turn or no room, the stretch keeps its last shape."
+    </p>
+    <p>
+      "With any tool, comma and period pull the circled tile a little to the line's left and right."
+      " A drag or a key is one step of Undo. Escape drops a drag, as does letting go where you pressed."
+    </p>
+    <p>
+      <b>"Watch the forecast."</b>
+      " Before a push, the table says when each gong will ring, and a pull shows on the desert which"
+      " gongs it changes. Only a push earns stars."
+    </p>
+    <p>
       <b>"Uphill is slow."</b>
       " Eight tiles fall to a beat on level sand, and fewer on the way up to a crest."
     </p>
