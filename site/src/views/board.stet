@@ -1,9 +1,10 @@
 // The desert, and all that stands on it.
 import ../state/camera
 import ../state/game
+import ../state/playback
 import ./domino { Dominoes }
 import ./gong { HangingGong }
-import ./guides { GroundMarks, Guides }
+import ./guides { GroundMarks, Guides, Outlook }
 import ./scenery { Scenery }
 
 pub view Board() {
@@ -29,6 +30,7 @@ pub view Board() {
       on.pointercancel={if event.id == @pointer_id { game.cancel_drag() }}
     >
       <g transform={camera.ground}><GroundMarks/></g>
+      if not game.is_bare and not playback.is_pushed { <Outlook/> }
       <Dominoes/>
       for i, gong in game.desert.gongs key gong.beat {
         <HangingGong gong={gong} timing={game.timings[i]}/>

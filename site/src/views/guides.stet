@@ -8,7 +8,7 @@ import ../rules/wave
 import ../state/camera
 import ../state/game
 import ../state/playback
-import ./tag { Tag }
+import ./tag { Remark, Remarks, Tag }
 
 // These go under the tiles.
 pub view GroundMarks() {
@@ -58,23 +58,14 @@ pub view Guides() {
   }
   if game.is_bare {
     <Tag spot={game.desert.start} below={42} text="Drag from here"/>
-  } else if not playback.is_pushed {
-    <Outlook/>
   }
-  if game.is_dragging or game.snag is not none {
-    text = if game.snag is some(snag) { "{in_brief(snag)}" } else { "{game.layout.boxed} left" }
-    <Tag spot={@tiles[game.tip].spot} below={-44} text={text}/>
+  if game.is_dragging and game.shown_pull is none {
+    <Tag spot={@tiles[game.tip].spot} below={-44} text="{game.layout.boxed} left"/>
   }
 }
 
-table in_brief(snag: Snag) -> Str {
-  :fixed(_)      => "Can't be pulled"
-  :too_few_tiles => "Too few tiles"
-  :too_tight     => "Too tight"
-  :no_room       => "No room"
-}
-
-view Outlook() {
+// These go under the tiles too, so that a label hides none even where there's no clear sand for it.
+pub view Outlook() {
   live unpulled = game.shown_pull.map(it => score.timings(it.before, wave.topple(it.before.tiles)))
   live forecasts = match @unpulled {
     some(before) => survey.changes(game.layout, before, game.timings)
@@ -85,13 +76,26 @@ view Outlook() {
     for i, spot in forecast.path key i {
       <circle class="forecast" transform={camera.standing_at(spot)} r="2.2"/>
     }
-    <Tag
-      spot={forecast.gong}
-      below={-56}
-      text={caption(forecast)}
-      verdict={forecast.timing.verdict()}
-    />
   }
+  <Remarks remarks={@forecasts.map(remark_on) + remarks_on_pull()}/>
+}
+
+fn remarks_on_pull() -> List<Remark> {
+  spot = game.layout.tiles[game.tip].spot
+  if game.snag is some(snag) { return [Remark { spot, text: in_brief(snag) }] }
+  if not game.is_dragging or game.shown_pull is none { return [] }
+  [Remark { spot, text: "{game.layout.boxed} left" }]
+}
+
+table in_brief(snag: Snag) -> Str {
+  :fixed(_)      => "Can't be pulled"
+  :too_few_tiles => "Too few tiles"
+  :too_tight     => "Too tight"
+  :no_room       => "No room"
+}
+
+fn remark_on(forecast: Forecast) -> Remark {
+  Remark { spot: forecast.gong, text: caption(forecast), verdict: forecast.timing.verdict() }
 }
 
 fn caption(forecast: Forecast) -> Text {

@@ -46,6 +46,18 @@ test "a pull forecasts just the gongs that it would change, and a push agrees" {
   expect shown == ["Will fall silent", "Will ring on {late[2..6]} · Late"]
 }
 
+test "a forecast's label keeps clear of the tiles and the gongs, on a phone too" {
+  set_time_limit(120s)
+  (number, width) = each((12, 1280), (12, 390), (1, 1280))
+  tab = reshape_solution(number: number)
+  tab.resize(width, 800)
+  label = tab.bounding_box(css(".tag"))
+  expect not tab.bounding_boxes(css(".domino, .gong .disc")).any(box => box.overlaps(label))
+
+  // Where it can't, the tiles are drawn over it.
+  expect tab.count(css(".tag ~ .domino")) == counts(tab)[1]
+}
+
 test "a drag says how many tiles are left" {
   tab = open_tab("/")
   pull(tab, [start, (294, 291)])
