@@ -10,8 +10,11 @@ const thickness = 4.0
 // How far across and down the picture a point moves for each unit of its height.
 data Slant { x: F64, y: F64 }
 
-const eye = Slant { x: 0.4, y: -0.52 }
+const viewpoint = Slant { x: 0.2, y: -0.56 }
 const sun = Slant { x: 0.62, y: 0.4 }
+
+// How much of a slant may lie along a line. With more, standing tiles run together and look fallen.
+const longest_lean = 0.33
 
 // A fallen tile leans on the next one, so it never lies quite flat.
 const resting_degrees = 80.0
@@ -28,6 +31,14 @@ pub data Solid { heading: Heading, tilt: F64 }
 // A point on a tile, measured up from its foot, back from its front, and right from its middle.
 data Corner { up: F64, back: F64, right: F64 }
 
+// The viewpoint, raised as far as it takes to see the sand between this tile and its neighbors.
+fn Solid.eye(self) -> Slant {
+  angle = F64(@heading).to_radians()
+  along = viewpoint.x * angle.cos() + viewpoint.y * angle.sin()
+  share = longest_lean / max(along.abs(), longest_lean)
+  Slant { x: share * viewpoint.x, y: share * viewpoint.y }
+}
+
 fn Solid.project(self, corner: Corner, slant: Slant) -> (F64, F64) {
   (lean, angle) = (@tilt.to_radians(), F64(@heading).to_radians())
   ahead = thickness / 2.0 + corner.up * lean.sin() - corner.back * lean.cos()
@@ -40,6 +51,7 @@ fn Solid.project(self, corner: Corner, slant: Slant) -> (F64, F64) {
 // The corner where the three faces that show come together.
 fn Solid.nearest_corner(self) -> Corner {
   (lean, angle) = (@tilt.to_radians(), F64(@heading).to_radians())
+  eye = @eye()
   eye_ahead = -eye.x * angle.cos() - eye.y * angle.sin()
   eye_right = eye.x * angle.sin() - eye.y * angle.cos()
   Corner {
@@ -62,13 +74,13 @@ pub fn Solid.end(self) -> Text {
     (thickness, half_width),
     (thickness, -half_width),
   ]
-  @outline(around.map(((back, right)) => Corner { up, back, right }), eye)
+  @outline(around.map(((back, right)) => Corner { up, back, right }), @eye())
 }
 
 pub fn Solid.side(self) -> Text {
   right = @nearest_corner().right
   around = [(0.0, 0.0), (length, 0.0), (length, thickness), (0.0, thickness)]
-  @outline(around.map(((up, back)) => Corner { up, back, right }), eye)
+  @outline(around.map(((up, back)) => Corner { up, back, right }), @eye())
 }
 
 pub fn Solid.shadow(self) -> Text {
@@ -79,9 +91,9 @@ pub fn Solid.shadow(self) -> Text {
 // An SVG transform that fits a drawing, 1 wide and 2 tall, onto the broad face that shows.
 pub fn Solid.face(self) -> Text {
   back = @nearest_corner().back
-  (x, y) = @project(Corner { up: 0.0, back, right: -half_width }, eye)
-  (right_x, right_y) = @project(Corner { up: 0.0, back, right: half_width }, eye)
-  (up_x, up_y) = @project(Corner { up: length / 2.0, back, right: -half_width }, eye)
+  (x, y) = @project(Corner { up: 0.0, back, right: -half_width }, @eye())
+  (right_x, right_y) = @project(Corner { up: 0.0, back, right: half_width }, @eye())
+  (up_x, up_y) = @project(Corner { up: length / 2.0, back, right: -half_width }, @eye())
   terms = [right_x - x, right_y - y, up_x - x, up_y - y, x, y]
   "matrix({terms.map(term => "{term.round_to(2)}").join(" ")})"
 }
