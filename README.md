@@ -26,6 +26,10 @@ It's written in Stet, whose pages are experimental. It has been tried only in Ch
 - Where no shape fits, the stretch keeps the last one that did, and the page says why: too few tiles, too tight, or no room. Letting go keeps what's shown.
 - While you pull, each gong whose result would change shows its forecast on the desert, or that it would fall silent.
 - A whole drag, or one key, is one step of Undo, and is saved or stays borrowed like any other change. Escape or an interrupted touch drops a drag, and letting go where you pressed changes nothing. Reshaping after a push stands the tiles up.
+- A short pull keeps the way that the stretch wandered, so it changes the timing only a little. That fades out over 120 units, and a stretch with a sharp bend gets a fresh curve at once.
+- A pointer within 3 units of where it was pressed hasn't pulled. A press circles its tile, ready for the keys.
+- After a key, the circle moves to the stretch's own nearest tile, so it never hops onto a line that's being crossed. The key's pins and forecasts stay until you do something else.
+- A bare desert has nothing to reshape, so a drag from its first tile changes to Draw, as it does from Pick up.
 
 ## A run from a link
 
@@ -61,6 +65,7 @@ These are **proved**, for every call that returns. Working out a run is proved t
 | When two waves reach a crossing, the earlier passes and the later stops. A tie goes to the line that was begun first. They never both pass, or both stop. | Whether two stretches of sand cross. Only those between tiles count, and not the last fall onto a gong. | laws.stet, wave.stet |
 | A line keeps its age when it's carried on, and a fork is newer than every line before it. | Telling that a tile is the end of a line, and keeping ages in a save or a link. | layout.stet |
 | Picking up takes a tile and all that it leads to, but never the first. The rest stay where they were. Lines keep their order of age, except that a fork left as the only way on joins its parent. | Which tile a press or a drag picks up. | layout.stet |
+| Swapping a stretch's tiles leaves every other tile where it stood, on its own line and with the same gong or none, and lines keep their order of age. The box gives or takes the difference. The new tiles lead from pin to pin with no sharp bend, and none is made anywhere else. | Finding the pins, the curve and a way through other lines. That a pull is accepted at all, and the reason that's given if it isn't. Keeping ages in a save or a link. | splice.stet |
 | After the first, a tile falls only once the one before it has, and never if the places where they stand make a bend of over 40°. Away from a crossing, nothing else stops a wave. | Measuring the direction between two places, in whole degrees. | laws.stet, wave.stet |
 | The time from one tile to the next comes from the distance and the climb between their places. The steeper a climb, the slower the wave, and going down gives back at most a third. | Measuring the distance, and the climb on the dunes. | laws.stet, pace.stet |
 | A gong rings for the first tile that falls on it from where it stands, and is silent if none does. A line ends at its gong. | Working out the point where a tile's top lands, and measuring whether that's on the gong. | score.stet, desert.stet, layout.stet |
@@ -74,6 +79,8 @@ These are **only tested**:
 - Each of the 999 deserts has a three-star solution that fits its box.
 - All 999 stay as they were published: the start, the box, the gongs, the rocks, and the height of the sand at 99 places.
 - How a drag becomes tiles, the forecasts, and whether a miss is called early or late.
+- That a pulled stretch is smooth, evenly spaced and passes through the pointer. It tries up to eight curves, and shifts tiles a little off each, so it can refuse a pull for which some stranger shape would fit.
+- That standing tiles have sand between them in every direction, and that a forecast's label hides no tile.
 - A save or a link reads back as the same layout, one from the first version still plays, a link that breaks the rules is refused, and a damaged save keeps its other tiles.
 - What the page draws and does, including interrupted drags, two tabs and a phone's screen.
 
@@ -82,6 +89,8 @@ The list of sounds in a run is tested, but nobody has listened to them.
 ## The code
 
 In site/src, rules/ has the game, with no vars or views. drawing/ works out the shapes of dunes and tiles, sound/ makes the sounds, state/ has the vars, and views/ has the markup.
+
+In rules/, a pull (pull.stet) finds its pins (stretch.stet), plans curves (curve.stet) and threads tiles along one (passage.stet). Those only propose, and the proved splice.stet makes the change.
 
 Saves and links name a desert by its number, so a change to how deserts are made (rules/puzzle.stet, rules/dunes.stet) would spoil them. Fingerprints in rules/puzzle.tests guard against that.
 

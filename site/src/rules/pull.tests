@@ -83,6 +83,23 @@ test "a straight line follows in a smooth, evenly spaced curve, and its gong pas
   )
 }
 
+test "a stretch that's pulled straighter returns tiles, and one by the edge follows right up to it" {
+  set_time_limit(120s)
+  layout = puzzle.generate(1).solution
+  (shapes, snags) = steps(layout, at(548, 365), at(548, 420))
+  expect snags.is_empty() and shapes[shapes.size - 1].boxed > 63
+
+  // The clear sand ends at y = 624.
+  expect steps(layout, at(781, 546), at(781, 638)).1 == List.filled(7, Snag.no_room)
+}
+
+test "a pull right onto either pin keeps the rules, or is refused" {
+  layout = puzzle.generate(1).solution
+  held = Pull(layout, each(1, 6, 31, 56))
+  pointer = held.pins()[each(0, 1)]
+  check(held, pointer, held.shape_through(pointer)) catch snag { expect snag == :too_tight }
+}
+
 test "a short stretch between two forks moves the gongs beyond it by the same time" {
   layout = puzzle.generate(1).solution
   (shapes, snags) = steps(layout, at(183, 349), at(175, 357))
