@@ -1,6 +1,6 @@
 // Pulls a stretch like a string, so that it passes through the pointer.
 import ./curve { Curve, Pose }
-import ./layout { Layout }
+import ./layout { Layout, clearance }
 import ./pace { is_sharp, spacing }
 import ./passage { Passage }
 import ./splice { spliced }
@@ -109,8 +109,12 @@ fn Pull.gaps_for(self, length: F64) -> Int {
   if length <= F64(most * widest_spacing) { min(usual, most) } else { usual }
 }
 
-// `course` includes the pins.
+// Whether a course from pin to pin squeezes its own tiles together, or bends too sharply.
 fn Pull.is_tight(self, course: [Spot]) -> Bool {
+  for index in 1..course.size {
+    if course[index].is_within(clearance, course[index - 1]) { return true }
+  }
+
   headings = List.filled_by(course.size - 1, gap => course[gap].heading_to(course[gap + 1]))
   for gap in 1..headings.size {
     if is_sharp(headings[gap - 1], headings[gap]) { return true }
