@@ -81,7 +81,12 @@ pub fn tangle(edit rng: Rng) -> Layout {
   rocks: List<Rock> = [Rock { spot: at(200, 400), radius: 20 }]
   var layout = Layout(level_desert(tile_count: 70, gongs: gongs, rocks: rocks))
   for _ in 0..8 {
-    end = if rng.chance(0.4) { indexes(layout.tiles).first_where(it => layout.is_loose_end(it)) } else { none }
+    end = if rng.chance(0.4) {
+      indexes(layout.tiles).first_where(it => layout.is_loose_end(it))
+    } else {
+      none
+    }
+
     path = List.filled_by(2, _ => gongs[rng.below(2)].spot.moved(rng.below(360), rng.below(150)))
     draw(edit layout, end else rng.below(layout.tiles.size), path[..1 + rng.below(2)])
   }

@@ -252,7 +252,10 @@ pub fn pull_aside(distance: Int) {
     held = Pull(@layout, @tip)
     show(held.shape_through(circled.spot.moved(circled.heading + 90, distance)))
     @key_pull = held
-  } catch reason { @snag = reason }
+  } catch reason {
+    @snag = reason
+  }
+
   record_change(before)
 }
 

@@ -30,7 +30,8 @@ pub data Remark { spot: Spot, text: Text, verdict: Verdict? = none }
 pub view Remarks(remarks: List<Remark>) {
   live taken = game.layout.tiles.map(tile => patch_at(tile.spot, tile_reach, tile_reach))
     + game.desert.gongs.map(gong => patch_at(gong.spot, gong_reach, gong_reach))
-  live patches = remarks.map(it => patch_at(it.spot, scaled(half_width(it.text)), scaled(half_height)))
+  live patches =
+    remarks.map(it => patch_at(it.spot, scaled(half_width(it.text)), scaled(half_height)))
   live middles = arrange(@patches, @taken, camera.width, camera.height)
 
   for i, remark in remarks key i {
