@@ -15,6 +15,7 @@ It's written in Stet, whose pages are experimental. It has been tried only in Ch
 - **Watch the forecasts.** While you draw, each gong that you could go straight to shows when it would ring. Wander until that's its beat, and then press the gong.
 - **Reshape** a line to mend a miss or a sharp bend. Choose that tool and drag a tile, and the line follows like a string. With any tool, comma and period pull the circled tile 6 units to the line's left and right.
 - **Push.** Until you do, the table forecasts each gong, and the push gives exactly those times. Only a push earns stars. The run plays to a drum, and shows each gong's timing. Drag along the beats to wind it back.
+- **Flick** a line that stalled at a sharp bend, with that button or F, to watch the rest of it fall.
 - You get a star if every gong rings, two if all are within a quarter of a beat, and three if all are within a tenth. "Show me a way" lays a mirage of one solution on the sand.
 - The browser keeps each desert's tiles and best stars, and the share button copies a link to your run. "How to play" lists the keys, which can play the whole game. A gong's number leads the line to it. No key acts on the desert from inside the help or the desert picker's popup.
 
@@ -30,6 +31,15 @@ It's written in Stet, whose pages are experimental. It has been tried only in Ch
 - A pointer within 3 units of where it was pressed hasn't pulled. A press circles its tile, ready for the keys.
 - After a key, the circle moves to the stretch's own nearest tile, so it never hops onto a line that's being crossed. The key's pins and forecasts stay until you do something else.
 - A bare desert has nothing to reshape, so a drag from its first tile changes to Draw, as it does from Pick up.
+
+## Flicking
+
+- A **stalled tile** stands just beyond a sharp bend, and the tile before it has fallen. When a run has ended with one, there's a "Flick" button by Push, and F does the same. At any other moment there's no button, and F does nothing.
+- A flick topples one stalled tile: the one whose tile before it fell first, and then the one on the older line. It falls at the moment when the run ended, even if you've wound on past that. The tiles that it leads to follow at the usual pace, and another sharp bend can be flicked in turn.
+- It's the same run carrying on, with its counts and sounds, and nothing that happened before changes. It ends a beat after its new last fall, and all of it can be wound back and forth.
+- A silent gong that rings this way shows its beat, and "Flicked". It still counts as silent, so a run has exactly the stars that its push earned.
+- Whatever stands the tiles up forgets the flicks, and so does "Push again". Forecasts ignore them, and so do the beats marked on the sand. A flick isn't saved, put in a link or made a step of Undo, and it works in a borrowed run too.
+- A flicked wave stops at a crossing that an earlier wave has passed. If a crossing is in the sharp bend itself, just before the stalled tile, the flick starts beyond it. So that tile falls all the same, and the crossing stays open to the other line.
 
 ## A run from a link
 
