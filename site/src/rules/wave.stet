@@ -1,4 +1,4 @@
-// Works out what one push does to every tile.
+// Works out what one push does to every tile. flick.stet carries a run on from there.
 import ./pace { Millis }
 import ./spot
 import ./tile { Tile, are_linked, is_after_sharp_bend }
@@ -17,8 +17,9 @@ pub fn Fate.fall_time(self) -> Millis? {
   if self is :falls(time) { time } else { none }
 }
 
-// `fates` has an entry for each tile, and `falls` lists the tiles as they go down.
-pub data Run { fates: List<Fate>, falls: List<Int> }
+// `fates` has an entry for each tile, and `falls` lists the tiles as they go down. `flicks` has the
+// time of each flick that has carried the run on since its push.
+pub data Run { fates: List<Fate>, falls: List<Int>, flicks: List<Millis> = [] }
 
 // A wave that has come up to a tile.
 data Front { tile: Int, time: Millis }
@@ -54,27 +55,30 @@ pub fn topple(tiles: [Tile]) -> Run {
     }
   }
 
-  var fates = List.filled(tiles.size, Fate.unreached), falls = List<Int>()
+  var run = Run { fates: List.filled(tiles.size, Fate.unreached), falls: [] }
+  run.carry_on(tiles)
+  run
+}
+
+// Follows every wave that's on its way, until they've all stopped.
+pub fn Run.carry_on(edit self, tiles: [Tile]) {
   loop {
-    decreases fates.count(fate => fate == :unreached)
+    decreases @fates.count(fate => fate == :unreached)
 
-    // Tiles are settled in the order that waves come to them, so a settled fate is final.
-    invariant every index in 0..tiles.size {
-      if fates[index].arrival() is some(time) {
-        arrival(tiles, fates, index) == time
-          and (fates[index] is :blocked(_)) == is_beaten(tiles, fates, index)
-          and leads(tiles, fates, Front { tile: index, time })
-      }
-    }
-
-    front = next_front(tiles, fates) else return Run { fates, falls }
-    if tiles[front.tile].rival is some(rival) and fates[rival] != :unreached {
-      fates[front.tile] = :blocked(front.time)
+    front = next_front(tiles, @fates) else return
+    if tiles[front.tile].rival is some(rival) and wave_time(tiles, @fates, rival) is not none {
+      @fates[front.tile] = :blocked(front.time)
     } else {
-      fates[front.tile] = :falls(front.time)
-      falls.push(front.tile)
+      @fates[front.tile] = :falls(front.time)
+      @falls.push(front.tile)
     }
   }
+}
+
+// When a wave came over the gap before a tile. None does at a sharp bend, even if the tile is
+// flicked, so a flick takes no crossing there.
+fn wave_time(tiles: [Tile], fates: [Fate], index: Int) -> Millis? {
+  if is_after_sharp_bend(tiles, index) { none } else { fates[index].arrival() }
 }
 
 // When a wave comes to a tile, given the falls that are known so far.

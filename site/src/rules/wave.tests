@@ -2,7 +2,7 @@ import ./pace { Delay }
 import ./spot { Spot }
 
 // A wave goes only by how the tiles are linked, so these all stand on one spot.
-fn tile(
+pub fn tile(
   pusher: Int?,
   delay: Delay = 75,
   line: Int = 0,
@@ -52,10 +52,10 @@ test "a crossing stays open if the wave that would have been first never comes" 
   expect run.fates == [:falls(0), :unreached, :unreached, :falls(500)]
 }
 
-data Choice { pusher: u8, delay: u8, line: u8, heading: u8, rival: u8? }
+pub data Choice { pusher: u8, delay: u8, line: u8, heading: u8, rival: u8? }
 
 // The delays are short, so that there are many ties.
-fn tiles_from(choices: [Choice]) -> List<Tile> {
+pub fn tiles_from(choices: [Choice]) -> List<Tile> {
   var tiles: List<Tile> = [tile(none)]
   for choice in choices {
     index = tiles.size
