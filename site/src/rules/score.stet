@@ -13,13 +13,14 @@ pub const on_beat_margin = pace.beat / 4
 
 pub table Verdict | label: Str | stars: Int {
   silent          | "Silent"   | 0
+  flicked         | "Flicked"  | 0
   early           | "Early"    | 1
   late            | "Late"     | 1
   on_beat         | "On beat"  | 2
   perfect         | "Perfect"  | 3
 }
 
-pub data Timing { beat: Int, rings_at: Millis? }
+pub data Timing { beat: Int, rings_at: Millis?, is_flicked: Bool = false }
 
 pub fn timings(layout: Layout, run: Run) -> List<Timing> {
   require run.fates.size == layout.tiles.size
@@ -45,10 +46,15 @@ pub fn timings(layout: Layout, run: Run) -> List<Timing> {
     }
   }
 
+  claim every timing in result {
+    timing.is_flicked == (timing.rings_at is some(time) and run.is_flicked_by(time))
+  }
+
   gongs = layout.desert.gongs
-  List.filled_by(gongs.size, gong => Timing {
-    beat: gongs[gong].beat,
-    rings_at: ring_time(layout.tiles, run.fates, gong),
+  List.filled_by(gongs.size, gong => {
+    rings_at = ring_time(layout.tiles, run.fates, gong)
+    is_flicked = rings_at is some(time) and run.is_flicked_by(time)
+    Timing { beat: gongs[gong].beat, rings_at, is_flicked }
   })
 }
 
@@ -89,6 +95,7 @@ pub fn Timing.due(self) -> Millis { @beat * pace.beat }
 
 pub fn Timing.verdict(self) -> Verdict {
   lateness = (@rings_at else return :silent) - @due()
+  if @is_flicked { return :flicked }
   if lateness.abs() <= perfect_margin { return :perfect }
   if lateness.abs() <= on_beat_margin { return :on_beat }
   if lateness < 0 { :early } else { :late }
@@ -105,11 +112,11 @@ pub fn Timing.beat_rung(self) -> Text? {
 
 pub fn Timing.has_rung(self, now: Millis) -> Bool { @rings_at is some(time) and time <= now }
 
-// A run is only as good as its worst gong.
+// A run is only as good as its worst gong, and one that a flick rang counts as silent.
 pub fn stars(all: [Timing]) -> Int {
   claim 0 <= result <= 3
   claim if not all.is_empty() {
-    (result >= 1) == (every timing in all { timing.rings_at is not none })
+    (result >= 1) == (every timing in all { timing.rings_at is not none and not timing.is_flicked })
       and (result >= 2) == (every timing in all { rings_within(timing, 150) })
       and (result == 3) == (every timing in all { rings_within(timing, 60) })
   }
@@ -118,7 +125,9 @@ pub fn stars(all: [Timing]) -> Int {
 }
 
 pub spec fn rings_within(timing: Timing, margin: Millis) -> Bool {
-  timing.rings_at is some(time) and -margin <= time - 600 * timing.beat <= margin
+  not timing.is_flicked
+    and timing.rings_at is some(time)
+    and -margin <= time - 600 * timing.beat <= margin
 }
 
 // A run lasts until a beat after its last fall, which gives the last gong time to be heard.

@@ -7,13 +7,16 @@ import ./stroke { Stroke }
 import ./tile { Tile }
 import ./wave { Run }
 
-// Along each line, the first tile to fall on or after a beat is marked with it.
+// Along each line, the first tile to fall on or after a beat is marked with it. The marks are for
+// planning, so they ignore flicks.
 pub data BeatMark { key tile: Int, beat: Int }
 
 pub fn beat_marks(tiles: [Tile], run: Run) -> List<BeatMark> {
   run.falls.filter_map(index => {
     beat_before = (try run.fates[try tiles[index].pusher].fall_time()) / pace.beat
-    beat = (try run.fates[index].fall_time()) / pace.beat
+    fall = try run.fates[index].fall_time()
+    if run.is_flicked_by(fall) { return none }
+    beat = fall / pace.beat
     if beat > beat_before { some(BeatMark { tile: index, beat }) } else { none }
   })
 }

@@ -1,6 +1,7 @@
 import random
 
 import ./desert { Gong, Rock }
+import ./flick
 import ./samples { at, draw, level_desert }
 
 const gongs: List<Gong> = [
@@ -13,6 +14,14 @@ test "on level sand, every eighth tile marks a beat" {
   draw(edit layout, 0, [at(450, 300)])
   expect beat_marks(layout.tiles, wave.topple(layout.tiles))
     == [BeatMark { tile: 8, beat: 1 }, BeatMark { tile: 16, beat: 2 }]
+}
+
+test "the tiles that a flick topples mark no beats" {
+  var layout = Layout(level_desert())
+  draw(edit layout, 0, [at(300, 300), at(280, 500)])
+  run = flick.play(layout.tiles, 1)
+  expect run.falls.size == layout.tiles.size and run.flicks == [1350]
+  expect beat_marks(layout.tiles, run) == [BeatMark { tile: 8, beat: 1 }]
 }
 
 test "each gong has a forecast, which comes true" {

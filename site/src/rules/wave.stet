@@ -21,6 +21,9 @@ pub fn Fate.fall_time(self) -> Millis? {
 // time of each flick that has carried the run on since its push.
 pub data Run { fates: List<Fate>, falls: List<Int>, flicks: List<Millis> = [] }
 
+// Whether what happens at this time is the work of a flick, and not of the push.
+pub fn Run.is_flicked_by(self, time: Millis) -> Bool { @flicks.first() is some(first) and first <= time }
+
 // A wave that has come up to a tile.
 data Front { tile: Int, time: Millis }
 
