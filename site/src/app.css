@@ -22,5 +22,8 @@ aside { gap: 14px; }
   /* A borrowed run's notice shares a row with Push, so both fit and the desert doesn't move. */
   .actions:has(:global(.borrowed)) { grid-template-columns: 80px minmax(0, 1fr); }
   .actions:has(:global(.borrowed)) :global(.push) { flex-direction: column; height: auto; padding: 0; white-space: normal; }
+  .actions:has(:global(.borrowed)) :global(.paired) { grid-template: minmax(0, 1fr) 40px / minmax(0, 1fr); }
+  .actions:has(:global(.borrowed)) :global(.paired button) { min-height: 0; padding: 0; font-size: 1rem; line-height: 1.1; }
+  .actions:has(:global(.borrowed)) :global(.paired svg) { display: none; }
   main:has(:global(.borrowed)) :global(.coach) { order: 1; }
 }

@@ -5,7 +5,7 @@ import ./state/keys
 import ./views/board { Board }
 import ./views/borrowed { BorrowedNotice }
 import ./views/coach { Coach }
-import ./views/push { PushButton }
+import ./views/push { PushButtons }
 import ./views/results { Results }
 import ./views/tile_box { TileBox }
 import ./views/timeline { Timeline }
@@ -21,9 +21,9 @@ view Page() {
       <Timeline/>
     </div>
     <aside>
-      // This takes the focus when one of the notice's buttons is pressed, and so goes.
+      // This takes the focus when Flick or one of the notice's buttons is pressed, and so goes.
       <div class="actions" tabindex="-1">
-        <PushButton/>
+        <PushButtons/>
         <BorrowedNotice/>
       </div>
       <Results/>

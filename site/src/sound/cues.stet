@@ -6,7 +6,7 @@ import ../rules/wave { Run }
 pub type Sound = drum | clack | gong(Int)
 pub data Cue { time: Millis, sound: Sound }
 
-// They're in order of time.
+// They're in order of time. A run plays on from its latest flick, so those before it are left out.
 pub fn cues_for(run: Run, timings: [Timing]) -> List<Cue> {
   var cues = List<Cue>()
   for time in 0..score.duration(run) by beat { cues.push(Cue { time, sound: :drum }) }
@@ -18,5 +18,6 @@ pub fn cues_for(run: Run, timings: [Timing]) -> List<Cue> {
     if timing.rings_at is some(time) { cues.push(Cue { time, sound: :gong(index) }) }
   }
 
-  cues.sorted_by(cue => cue.time)
+  from = run.flicks.last() else 0
+  cues.filter(cue => cue.time >= from).sorted_by(cue => cue.time)
 }

@@ -3,6 +3,7 @@ import extra/undo
 import widgets/toasts
 
 import ../rules/draft { Draft }
+import ../rules/flick
 import ../rules/layout { Layout }
 import ../rules/notation
 import ../rules/pull { Pull, Shape, Snag }
@@ -10,7 +11,6 @@ import ../rules/puzzle { DesertNumber, generate }
 import ../rules/spot { Spot }
 import ../rules/score
 import ../rules/stroke { Stroke, grasp, origin, pick }
-import ../rules/wave
 import ./address
 import ./playback
 import ./saves
@@ -40,11 +40,12 @@ var key_pull: Pull? = none
 pub live layout = @draft.layout
 pub live tip = @draft.tip
 pub live desert = @puzzle.desert
-pub live run = wave.topple(@layout.tiles)
+pub live run = flick.play(@layout.tiles, playback.flicks)
 pub live timings = score.timings(@layout, @run)
 pub live duration = score.duration(@run)
 pub live stars = score.stars(@timings)
 pub live is_over = playback.now >= @duration
+pub live can_flick = @is_over and flick.next_stalled(@layout.tiles, @run) is not none
 pub live is_bare = @layout.tiles.size == 1
 pub live is_borrowed = @draft.is_borrowed()
 pub live would_replace_own = @draft.would_replace_own()
@@ -143,9 +144,16 @@ pub fn choose(chosen: Tool) {
 pub fn toggle_mirage() { @shows_mirage = not @shows_mirage }
 
 pub fn push_or_stop() {
-  finish_drag()
-  forget_pull()
-  if playback.is_playing { playback.stand_up() } else { playback.play(@duration) }
+  was_playing = playback.is_playing
+  prepare_to_edit()
+  if not was_playing { playback.play(0, @duration) }
+}
+
+pub fn flick_stalled() {
+  if not @can_flick { return }
+  ended = @duration
+  playback.add_flick()
+  playback.play(ended, @duration)
 }
 
 pub fn press(spot: Spot) {

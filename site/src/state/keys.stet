@@ -24,6 +24,7 @@ pub type Move =
   | pull_left
   | pull_right
   | push
+  | flick
   | undo
   | redo
   | cancel
@@ -40,6 +41,7 @@ const fixed_commands: List<Command<Move>> = [
   Command { id: Move.pull_left, label: "Pull the circled tile to the line's left", keys: "," },
   Command { id: Move.pull_right, label: "Pull it to the line's right", keys: "." },
   Command { id: Move.push, label: "Push, or stop", keys: "p" },
+  Command { id: Move.flick, label: "Flick a stalled line", keys: "f" },
   Command { id: Move.undo, label: "Undo", keys: "mod+z" },
   Command { id: Move.redo, label: "Redo", keys: "mod+shift+z" },
   Command { id: Move.cancel, label: "Cancel a drag", keys: "escape" },
@@ -69,6 +71,7 @@ pub fn press(event: KeyEvent) {
     :pull_left => game.pull_aside(-pull_distance)
     :pull_right => game.pull_aside(pull_distance)
     :push => game.push_or_stop()
+    :flick => game.flick_stalled()
     :undo => game.go_back()
     :redo => game.go_forward()
     :cancel => game.cancel_drag()

@@ -14,20 +14,28 @@ pub var now: Millis = before_push
 // While the clock runs, this is when it will stop.
 var stops_at: Millis? = none
 
+// How many times the run has been flicked since its push.
+pub var flicks = 0
+
 pub live is_pushed = @now != before_push
 pub live is_playing = @stops_at is not none
 
-pub fn play(duration: Millis) {
-  @now = 0
-  @stops_at = duration
+pub fn play(from: Millis, until: Millis) {
+  @now = from
+  @stops_at = until
 }
+
+pub fn add_flick() { @flicks += 1 }
 
 pub fn seek(time: Millis) {
   @now = time
   @stops_at = none
 }
 
-pub fn stand_up() { seek(before_push) }
+pub fn stand_up() {
+  @flicks = 0
+  seek(before_push)
+}
 
 task tick {
   run while @is_playing
