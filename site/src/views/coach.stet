@@ -31,7 +31,12 @@ fn advice() -> Text {
   }
 
   if playback.is_playing { return "There it goes. Count along with the drum." }
+  if game.can_flick { return offer_of_flick() }
   if game.is_over and game.stars > 0 { return review(game.timings) }
+  if game.is_over and game.timings.any(timing => timing.is_flicked) {
+    return "A flicked gong still counts as silent. Smooth the sharp bend with Reshape."
+  }
+
   if game.tool == :lift {
     return "Press a tile to put it back in the box, with all those after it."
   }
@@ -40,6 +45,18 @@ fn advice() -> Text {
   if game.stars == 0 { return way_to_silent_gong() }
   if game.tool == :reshape { return how_to_reshape }
   "Every gong has a line. Give it a push, or Reshape any that will miss its beat."
+}
+
+fn offer_of_flick() -> Text {
+  if game.stars == 0 {
+    return "That bend is too sharp. Flick the next tile to see the rest fall, or smooth it with Reshape."
+  }
+
+  if game.stars == 3 {
+    return "Beautifully done. Flick the stalled line to see it fall, or Reshape its bend."
+  }
+
+  "{miss(worst_of(game.timings))} Reshape its line, or Flick the stalled one to see it fall."
 }
 
 const how_to_reshape =
@@ -67,13 +84,22 @@ fn way_to_silent_gong() -> Str {
   }
 }
 
+fn worst_of(timings: [Timing]) -> Timing {
+  timings.min_by(timing => timing.verdict().stars) else panic("a desert has gongs")
+}
+
+fn miss(timing: Timing) -> Text {
+  side = if timing.has_rung(timing.due()) { "early" } else { "late" }
+  "Gong {timing.beat} rang {side}."
+}
+
 fn review(timings: [Timing]) -> Text {
-  worst = timings.min_by(timing => timing.verdict().stars) else panic("a desert has gongs")
+  worst = worst_of(timings)
   if worst.verdict() == :perfect {
     "Beautifully done. Drag along the beats to watch it again, or try the next desert."
   } else if worst.has_rung(worst.due()) {
-    "Gong {worst.beat} rang early. Reshape its line to make it longer, or take it over a dune."
+    "{miss(worst)} Reshape its line to make it longer, or take it over a dune."
   } else {
-    "Gong {worst.beat} rang late. Reshape its line to make it shorter, or keep it to level sand."
+    "{miss(worst)} Reshape its line to make it shorter, or keep it to level sand."
   }
 }

@@ -1,7 +1,7 @@
 // The cases from the ticket for flicking, which are all in the first desert.
 import test_tabs { BrowserTab, becomes_true, css, open_tab, wait }
 
-import ../player { copy_link, counts, draw, play_to_end, reshape_solution, timings }
+import ../player { copy_link, counts, draw, play_to_end, reshape_solution, says, timings }
 
 with test_tabs
 
@@ -192,6 +192,34 @@ test "the desert's own solution has nothing to flick" {
   tab.press("f")
   expect counts(tab) == [117, 0, 63] and tab.is_visible("Push again")
   expect not tab.is_visible("Flick")
+}
+
+test "the coach mentions Flick just when it's offered, with any tool, and suggests Reshape" {
+  tab = open_run(one_bend)
+  tab.click(each("Draw", "Pick up"))
+  expect not says(tab, "Flick")
+  play_to_end(tab)
+  expect says(tab, "too sharp. Flick") and says(tab, "Reshape")
+  flick_to_end(tab)
+  expect not says(tab, "Flick") and says(tab, "counts as silent") and says(tab, "Reshape")
+}
+
+test "the coach offers Flick beside its review of a run that earned stars" {
+  set_time_limit(120s)
+  tab = open_run(spurred_solution)
+  is_pulled = each(true, false)
+  tab.click("Reshape")
+  if is_pulled { draw(tab, [(777, 541), (785, 480)]) }
+  play_to_end(tab)
+  expect says(tab, if is_pulled { "Gong 9 rang early." } else { "Beautifully done." })
+  expect says(tab, "Flick") and says(tab, "Reshape")
+}
+
+test "the help explains Flick, and lists its key" {
+  tab = open_tab("/")
+  tab.click("How to play")
+  expect tab.has_text(css(".rules"), "Flick a line that a bend has stalled")
+  expect tab.is_visible("Flick a stalled line")
 }
 
 test "Flick is by Push on any screen, moves nothing, and can be pressed twice without harm" {

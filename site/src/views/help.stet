@@ -49,6 +49,11 @@ view Rules() {
       <b>"Bend gently."</b> " A turn of more than {sharpest_bend}° between tiles stops the wave."
     </p>
     <p>
+      <b>"Flick"</b>
+      " a line that a bend has stalled, once the run ends, and the rest of it falls. A gong that"
+      " rings this way counts as silent for stars."
+    </p>
+    <p>
       <b>"A crossing works once."</b>
       " The earlier wave passes and the later one stops. A tie goes to the older line."
     </p>
