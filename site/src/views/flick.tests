@@ -1,6 +1,10 @@
 // The cases from the ticket for flicking, which are all in the first desert.
 import test_tabs { BrowserTab, becomes_true, css, open_tab, wait }
 
+import ../rules/layout { Layout }
+import ../rules/notation
+import ../rules/puzzle
+import ../rules/samples { at }
 import ../player { copy_link, counts, draw, play_to_end, reshape_solution, says, timings }
 
 with test_tabs
@@ -192,6 +196,22 @@ test "the desert's own solution has nothing to flick" {
   tab.press("f")
   expect counts(tab) == [117, 0, 63] and tab.is_visible("Push again")
   expect not tab.is_visible("Flick")
+}
+
+test "a run that's flicked many times numbers fewer of its beats, and winds through them all" {
+  set_time_limit(120s)
+  var zigzag = Layout(puzzle.generate(1).desert)
+  for step in 1..=15 {
+    expect zigzag.stand(step - 1, at(94 + 12 * step, 291 + 14 * (step % 2)))
+  }
+
+  tab = open_run(notation.write(zigzag))
+  play_to_end(tab)
+  while tab.is_visible("Flick") { flick_to_end(tab) }
+  expect counts(tab) == [16, 0, 164]
+  expect tab.texts(css(".timeline .count")) == ["0", "2", "4", "6", "8", "10", "12", "14", "16"]
+  tab.type(slider, "4500")
+  expect counts(tab) == [9, 7, 164]  // The push topples two, and seven flicks have one each.
 }
 
 test "the coach mentions Flick just when it's offered, with any tool, and suggests Reshape" {

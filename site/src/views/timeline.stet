@@ -7,6 +7,10 @@ import ../state/playback
 
 live beats = max((game.timings.last()?.beat else 0) + 1, game.duration.ceil_div(beat))
 
+// Each flick adds at least a beat, so a flicked run can have more of them than there's room to number.
+const most_numbers = 13
+live stride = if playback.flicks == 0 { 1 } else { @beats.ceil_div(most_numbers) }
+
 fn percent(time: Millis) -> F64 { (100.0 * F64(time) / F64(@beats * beat)).round_to(2) }
 
 pub view Timeline() {
@@ -15,7 +19,7 @@ pub view Timeline() {
   <div class="timeline">
     <svg aria-hidden="true">
       <line class="axis" x2="100%" y1="42" y2="42"/>
-      for number in 0..=@beats {
+      for number in 0..=@beats by @stride {
         x = percent(number * beat)
         <line class="axis" x1="{x}%" x2="{x}%" y1="36" y2="48"/>
         <text class="count" x="{x}%" y="21">"{number}"</text>
