@@ -36,10 +36,10 @@ It's written in Stet, whose pages are experimental. It has been tried only in Ch
 
 - A **stalled tile** stands just beyond a sharp bend, and the tile before it has fallen. When a run has ended with one, there's a "Flick" button by Push, and F does the same. At any other moment there's no button, and F does nothing.
 - A flick topples one stalled tile: the one whose tile before it fell first, and then the one on the older line. It falls at the moment when the run ended, even if you've wound on past that. The tiles that it leads to follow at the usual pace, and another sharp bend can be flicked in turn.
-- It's the same run carrying on, with its counts and sounds, and nothing that happened before changes. It ends a beat after its new last fall, and all of it can be wound back and forth.
+- It's the same run carrying on, with its counts and sounds, and nothing that happened before changes. It ends a beat after its new last fall, and all of it can be wound back and forth. If that's more than 13 beats, only some of them are numbered.
 - A silent gong that rings this way shows its beat, and "Flicked". It still counts as silent, so a run has exactly the stars that its push earned.
 - Whatever stands the tiles up forgets the flicks, and so does "Push again". Forecasts ignore them, and so do the beats marked on the sand. A flick isn't saved, put in a link or made a step of Undo, and it works in a borrowed run too.
-- A flicked wave stops at a crossing that an earlier wave has passed. If a crossing is in the sharp bend itself, just before the stalled tile, the flick starts beyond it. So that tile falls all the same, and the crossing stays open to the other line.
+- A flicked wave stops at a crossing that an earlier wave has passed, and gets the usual red cross. If a crossing is in the sharp bend itself, just before the stalled tile, the flick starts beyond it. So that tile falls all the same, and the crossing stays open to the other line.
 
 ## A run from a link
 
@@ -71,15 +71,17 @@ These are **proved**, for every call that returns. Working out a run is proved t
 |-|-|-|
 | Tiles standing, fallen and boxed add up to the starting count at every moment, and none of the three is negative. The fallen are those whose time has come. | Showing the counts. | layout.stet, tally.stet |
 | A tile is accepted exactly when it fits, however many lines there are. The box must have one, and it must stand on clear sand, apart from the others, within reach of a tile that strikes no gong. It may cross one stretch that nothing else crosses. | Which sand is clear, measuring distances, and whether two stretches cross. That a drag, a key or a link offers the tile at all. | layout.stet |
-| No tile falls twice in a run, and a fallen tile stays down for the rest of it. | Drawing the falls. | wave.stet, tally.stet |
-| When two waves reach a crossing, the earlier passes and the later stops. A tie goes to the line that was begun first. They never both pass, or both stop. | Whether two stretches of sand cross. Only those between tiles count, and not the last fall onto a gong. | laws.stet, wave.stet |
+| No tile falls twice in a run, flicked or not, and a fallen tile stays down for the rest of it. | Drawing the falls. | wave.stet, flick.stet, tally.stet |
+| When two waves reach a crossing, the earlier passes and the later stops. A tie goes to the line that was begun first. They never both pass, or both stop. That holds for flicked waves too. | Whether two stretches of sand cross. Only those between tiles count, and not the last fall onto a gong. No wave crosses in a sharp bend, even if the tile beyond is flicked. | laws.stet, wave.stet, flick.stet |
 | A line keeps its age when it's carried on, and a fork is newer than every line before it. | Telling that a tile is the end of a line, and keeping ages in a save or a link. | layout.stet |
 | Picking up takes a tile and all that it leads to, but never the first. The rest stay where they were. Lines keep their order of age, except that a fork left as the only way on joins its parent. | Which tile a press or a drag picks up. | layout.stet |
 | Swapping a stretch's tiles leaves every other tile where it stood, on its own line and with the same gong or none, and lines keep their order of age. The box gives or takes the difference. The new tiles lead from pin to pin with no sharp bend, and none is made anywhere else. | Finding the pins, the curve and a way through other lines. That a pull is accepted at all, and the reason that's given if it isn't. Keeping ages in a save or a link. | splice.stet |
-| After the first, a tile falls only once the one before it has, and never if the places where they stand make a bend of over 40°. Away from a crossing, nothing else stops a wave. | Measuring the direction between two places, in whole degrees. | laws.stet, wave.stet |
-| The time from one tile to the next comes from the distance and the climb between their places. The steeper a climb, the slower the wave, and going down gives back at most a third. | Measuring the distance, and the climb on the dunes. | laws.stet, pace.stet |
+| In a push, each tile after the first falls only once the one before it has, and never if the places where they stand make a bend of over 40°. Away from a crossing, nothing else stops a wave. | Measuring the direction between two places, in whole degrees. | laws.stet, wave.stet |
+| The time that a wave takes from one tile to the next comes from the distance and the climb between their places. The steeper a climb, the slower the wave, and going down gives back at most a third. | Measuring the distance, and the climb on the dunes. | laws.stet, pace.stet |
 | A gong rings for the first tile that falls on it from where it stands, and is silent if none does. A line ends at its gong. | Working out the point where a tile's top lands, and measuring whether that's on the gong. | score.stet, desert.stet, layout.stet |
-| A run gets a star exactly when every gong rings, two when all are within a quarter of a beat, and three within a tenth. | Keeping a desert's best. | score.stet |
+| A run gets a star exactly when every gong rings without a flick, two when all are within a quarter of a beat, and three within a tenth. | Keeping a desert's best. | score.stet |
+| A flick topples one stalled tile, if there is one, a beat after the last fall. It's the one that stalled first, and then the one on the older line. Its wave goes on by the usual rules, and nothing that happened before changes. With no flicks, a run is just its push. | Offering Flick only at a run's end, counting flicks and forgetting them, and the clock and sounds. Telling that a tile is stalled, which the claims share with the code. | flick.stet, wave.stet, score.stet |
+| However often it's flicked, a run has exactly its push's stars. A gong that the push rang keeps its timing, and any other that rings is marked as flicked. | Showing "Flicked". That saves, links, Undo and forecasts leave flicks out. | flick.stet |
 | Opening links sets your own tiles aside unchanged. If you have more than the first, they stay so through any change to the borrowed run, until it's kept or given back. Keeping makes the tiles on the sand yours, and giving back restores yours. No stars are saved while a run is borrowed. | That the page saves your own tiles, that only the two buttons keep a run or give it back, and that a push from before it was kept earns nothing. Undo, Redo, other tabs and the notice. | draft.stet, ../state/saves.stet |
 
 One thing is **checked on every call**: picking up stands the remaining tiles again, and panics if one doesn't fit. No test has made that happen.

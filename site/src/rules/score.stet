@@ -132,6 +132,14 @@ pub spec fn rings_within(timing: Timing, margin: Millis) -> Bool {
 
 // A run lasts until a beat after its last fall, which gives the last gong time to be heard.
 pub fn duration(run: Run) -> Millis {
+  claim every fate in run.fates {
+    if fate is :falls(time) { time + pace.beat <= result }
+  }
+
+  claim if run.fates.any(fate => fate is :falls(_)) {
+    any fate in run.fates { fate is :falls(time) and time + pace.beat == result }
+  }
+
   (run.fates.filter_map(fate => fate.fall_time()).max() else 0) + pace.beat
 }
 

@@ -22,7 +22,9 @@ pub fn Fate.fall_time(self) -> Millis? {
 pub data Run { fates: List<Fate>, falls: List<Int>, flicks: List<Millis> = [] }
 
 // Whether what happens at this time is the work of a flick, and not of the push.
-pub fn Run.is_flicked_by(self, time: Millis) -> Bool { @flicks.first() is some(first) and first <= time }
+pub fn Run.is_flicked_by(self, time: Millis) -> Bool {
+  @flicks.first() is some(first) and first <= time
+}
 
 // A wave that has come up to a tile.
 data Front { tile: Int, time: Millis }
@@ -30,7 +32,8 @@ data Front { tile: Int, time: Millis }
 pub fn topple(tiles: [Tile]) -> Run {
   proved require are_linked(tiles)
   claim terminates
-  claim result.fates.size == tiles.size
+  claim result.fates.size == tiles.size and result.flicks.is_empty()
+  claim is_lawful(tiles, result) and has_stopped(tiles, result.fates)
 
   // No tile falls twice.
   claim every later in 0..result.falls.size {
@@ -60,13 +63,24 @@ pub fn topple(tiles: [Tile]) -> Run {
 
   var run = Run { fates: List.filled(tiles.size, Fate.unreached), falls: [] }
   run.carry_on(tiles)
+  prove every index in 0..tiles.size {
+    wave_time(tiles, run.fates, index) == run.fates[index].arrival()
+  }
+
   run
 }
 
 // Follows every wave that's on its way, until they've all stopped.
 pub fn Run.carry_on(edit self, tiles: [Tile]) {
+  proved require are_linked(tiles) and is_lawful(tiles, self)
+  claim terminates
+  claim is_lawful(tiles, self) and has_stopped(tiles, @fates)
+  claim @flicks == old @flicks and only_adds(tiles, old @fates, @fates)
+
   loop {
     decreases @fates.count(fate => fate == :unreached)
+    invariant is_lawful(tiles, self)
+    invariant @flicks == old @flicks and only_adds(tiles, old @fates, @fates)
 
     front = next_front(tiles, @fates) else return
     if tiles[front.tile].rival is some(rival) and wave_time(tiles, @fates, rival) is not none {
@@ -80,7 +94,7 @@ pub fn Run.carry_on(edit self, tiles: [Tile]) {
 
 // When a wave came over the gap before a tile. None does at a sharp bend, even if the tile is
 // flicked, so a flick takes no crossing there.
-fn wave_time(tiles: [Tile], fates: [Fate], index: Int) -> Millis? {
+pub fn wave_time(tiles: [Tile], fates: [Fate], index: Int) -> Millis? {
   if is_after_sharp_bend(tiles, index) { none } else { fates[index].arrival() }
 }
 
@@ -126,6 +140,49 @@ fn is_ahead(tiles: [Tile], front: Front, other: Front) -> Bool {
   if line != other_line { line < other_line } else { front.tile < other.tile }
 }
 
+// What's true of a run at every step of working it out, through its push and any flicks.
+pub spec fn is_lawful(tiles: [Tile], run: Run) -> Bool {
+  run.fates.size == tiles.size
+    and lists_each_fall_once(run)
+    and (every index in 0..tiles.size { is_lawful_fate(tiles, run.fates, index) })
+}
+
+spec fn lists_each_fall_once(run: Run) -> Bool {
+  (every later in 0..run.falls.size {
+    every earlier in 0..later { run.falls[earlier] != run.falls[later] }
+  })
+    and (every index in 0..run.fates.size {
+      run.falls.has(index) == (run.fates[index] is :falls(_))
+    })
+}
+
+// Tiles fall in the order that waves come to them, so a settled fate is final.
+spec fn is_lawful_fate(tiles: [Tile], fates: [Fate], index: Int) -> Bool {
+  (fates[index] is :blocked(_)) == is_beaten(tiles, fates, index)
+    and (if wave_time(tiles, fates, index) is some(time) { arrival(tiles, fates, index) == time })
+    and (if fates[index] is :falls(time) { leads(tiles, fates, Front { tile: index, time }) })
+}
+
+// Every wave that set out for a tile has come to it.
+pub spec fn has_stopped(tiles: [Tile], fates: [Fate]) -> Bool {
+  every index in 0..tiles.size {
+    wave_time(tiles, fates, index) == arrival(tiles, fates, index)
+  }
+}
+
+// The only change is that waves have come to more tiles, none of them ahead of an earlier fall.
+spec fn only_adds(tiles: [Tile], before: [Fate], after: [Fate]) -> Bool {
+  every index in 0..tiles.size {
+    after[index] == before[index]
+      or (before[index] == :unreached
+        and not is_after_sharp_bend(tiles, index)
+        and after[index].arrival() is some(time)
+        and (every fate in before {
+          if fate is :falls(earlier) { earlier <= time }
+        }))
+  }
+}
+
 spec fn is_waiting(tiles: [Tile], fates: [Fate], front: Front) -> Bool {
   0 <= front.tile < tiles.size and waiting_front(tiles, fates, front.tile) == front
 }
@@ -138,8 +195,8 @@ spec fn leads(tiles: [Tile], fates: [Fate], front: Front) -> Bool {
 
 spec fn is_beaten(tiles: [Tile], fates: [Fate], index: Int) -> Bool {
   rival = tiles[index].rival else return false
-  time = fates[index].arrival() else return false
-  rival_time = fates[rival].arrival() else return false
+  time = wave_time(tiles, fates, index) else return false
+  rival_time = wave_time(tiles, fates, rival) else return false
   is_ahead(tiles, Front { tile: rival, time: rival_time }, Front { tile: index, time })
 }
 

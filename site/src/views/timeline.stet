@@ -7,7 +7,8 @@ import ../state/playback
 
 live beats = max((game.timings.last()?.beat else 0) + 1, game.duration.ceil_div(beat))
 
-// Each flick adds at least a beat, so a flicked run can have more of them than there's room to number.
+// Each flick adds at least a beat, so a flicked run can have more of them than there's room to
+// number.
 const most_numbers = 13
 live stride = if playback.flicks == 0 { 1 } else { @beats.ceil_div(most_numbers) }
 
