@@ -16,6 +16,7 @@ pub fn play(tiles: [Tile], flicks: Int) -> Run {
 
   var run = topple(tiles)
   for done in 0..flicks {
+    // Each flick finds the run at rest, and leaves it so.
     invariant is_lawful(tiles, run) and has_stopped(tiles, run.fates)
     invariant carries_on_from(topple(tiles), run)
     invariant if run.flicks.first() is some(first) { run.fates.has(:falls(first)) }
