@@ -65,26 +65,33 @@ It's written in Stet, whose pages are experimental. It has been tried only in Ch
 
 ## The rules, and how they're checked
 
-These are **proved**, for every call that returns. Working out a run is proved to end. That other calls do, and that none panics, is only tested.
+The table says how much of each rule is **proved**. The proofs all stop at the same three places, where tests take over:
 
-| Rule | Where the proof stops, and tests take over | In site/src/rules |
+- **Measuring:** distances, directions, climbs, which sand is clear, whether two lines cross, and whether a tile lands on a gong.
+- **The page:** turning a press, a key or a link into a move, and what's then shown, heard and saved. That includes keeping the lines' ages in a save or a link.
+- **Finishing:** working out a run is proved to end. That other calls do, and that none panics, is only tested.
+
+| Rule | What else is only tested | In site/src/rules |
 |-|-|-|
-| Tiles standing, fallen and boxed add up to the starting count at every moment, and none of the three is negative. The fallen are those whose time has come. | Showing the counts. | layout.stet, tally.stet |
-| A tile is accepted exactly when it fits, however many lines there are. The box must have one, and it must stand on clear sand, apart from the others, within reach of a tile that strikes no gong. It may cross one stretch that nothing else crosses. | Which sand is clear, measuring distances, and whether two stretches cross. That a drag, a key or a link offers the tile at all. | layout.stet |
-| No tile falls twice in a run, flicked or not, and a fallen tile stays down for the rest of it. | Drawing the falls. | wave.stet, flick.stet, tally.stet |
-| When two waves reach a crossing, the earlier passes and the later stops. A tie goes to the line that was begun first. They never both pass, or both stop. That holds for flicked waves too. | Whether two stretches of sand cross. Only those between tiles count, and not the last fall onto a gong. No wave crosses in a sharp bend, even if the tile beyond is flicked. | laws.stet, wave.stet, flick.stet |
-| A line keeps its age when it's carried on, and a fork is newer than every line before it. | Telling that a tile is the end of a line, and keeping ages in a save or a link. | layout.stet |
-| Picking up takes a tile and all that it leads to, but never the first. The rest stay where they were. Lines keep their order of age, except that a fork left as the only way on joins its parent. | Which tile a press or a drag picks up. | layout.stet |
-| Swapping a stretch's tiles leaves every other tile where it stood, on its own line and with the same gong or none, and lines keep their order of age. The box gives or takes the difference. The new tiles lead from pin to pin with no sharp bend, and none is made anywhere else. | Finding the pins, the curve and a way through other lines. That a pull is accepted at all, and the reason that's given if it isn't. Keeping ages in a save or a link. | splice.stet |
-| In a push, each tile after the first falls only once the one before it has, and never if the places where they stand make a bend of over 40°. Away from a crossing, nothing else stops a wave. | Measuring the direction between two places, in whole degrees. | laws.stet, wave.stet |
-| The time that a wave takes from one tile to the next comes from the distance and the climb between their places. The steeper a climb, the slower the wave, and going down gives back at most a third. | Measuring the distance, and the climb on the dunes. | laws.stet, pace.stet |
-| A gong rings for the first tile that falls on it from where it stands, and is silent if none does. A line ends at its gong. | Working out the point where a tile's top lands, and measuring whether that's on the gong. | score.stet, desert.stet, layout.stet |
+| Tiles standing, fallen and boxed add up to the starting count at every moment, and none of the three is negative. The fallen are those whose time has come. | | layout.stet, tally.stet |
+| A tile is accepted exactly when it fits, however many lines there are. The box must have one, and it must stand on clear sand, apart from the others, within reach of a tile that strikes no gong. It may cross one line, between two tiles where nothing else crosses. | | layout.stet |
+| No tile falls twice in a run, flicked or not, and a fallen tile stays down for the rest of it. | | wave.stet, flick.stet, tally.stet |
+| When two waves reach a crossing, pushed or flicked, the earlier passes and the later stops. A tie goes to the line that was begun first. Each wave is timed at the first tile beyond the crossing. A last fall onto a gong makes no crossing, and a tile that's flicked just beyond one falls regardless. | | laws.stet, wave.stet, flick.stet |
+| A line keeps its age when it's carried on, and a fork is newer than every line before it. | Telling that a tile is the end of a line. | layout.stet |
+| Picking up takes a tile and all that it leads to, but never the first. The rest stay where they were. Lines keep their order of age, except that a fork left as the only way on joins its parent. | | layout.stet |
+| Reshaping swaps the tiles between two pins, and the box gives or takes the difference. Every other tile stays where it stood, on its own line, and lines keep their order of age. | That tiles keep their lines, and lines their ages. Finding the pins and the tiles between them. Finding a curve that fits, or the reason why none does. | splice.stet |
+| A push topples the first tile on beat 0. Each other tile falls only after the one before it, and never round a bend of over 40°. Away from a crossing, nothing else stops a wave. | That the first tile falls on beat 0. | laws.stet, wave.stet |
+| A wave's time from one tile to the next depends on the distance and the climb. The steeper the climb, the slower the wave. Going down gives back at most a third of what the same climb costs. | | laws.stet, pace.stet |
+| A gong rings for the first tile that falls on it, and is silent if none does. A line ends at its gong. | | score.stet, desert.stet, layout.stet |
 | A run gets a star exactly when every gong rings without a flick, two when all are within a quarter of a beat, and three within a tenth. | Keeping a desert's best. | score.stet |
-| A flick topples one stalled tile, if there is one, a beat after the last fall. It's the one that stalled first, and then the one on the older line. Its wave goes on by the usual rules, and nothing that happened before changes. With no flicks, a run is just its push. | Offering Flick only at a run's end, counting flicks and forgetting them, and the clock and sounds. Telling that a tile is stalled, which the claims share with the code. | flick.stet, wave.stet, score.stet |
-| However often it's flicked, a run has exactly its push's stars. A gong that the push rang keeps its timing, and any other that rings is marked as flicked. | Showing "Flicked". That saves, links, Undo and forecasts leave flicks out. | flick.stet |
-| Opening links sets your own tiles aside unchanged. If you have more than the first, they stay so through any change to the borrowed run, until it's kept or given back. Keeping makes the tiles on the sand yours, and giving back restores yours. No stars are saved while a run is borrowed. | That the page saves your own tiles, that only the two buttons keep a run or give it back, and that a push from before it was kept earns nothing. Undo, Redo, other tabs and the notice. | draft.stet, ../state/saves.stet |
+| A flick topples one stalled tile, a beat after the last fall. It takes the one that stalled first, and then the one on the older line. Its wave goes on by the usual rules, and nothing that happened before changes. With no flicks, a run is just its push. | Telling which tiles are stalled, and since when. That Flick is offered only at a run's end, that each press makes one flick, and that flicks are forgotten. | flick.stet, wave.stet, score.stet |
+| However often it's flicked, a run has exactly its push's stars. A gong that the push rang keeps its timing, and any other that rings is marked as flicked. | That saves, links, Undo and forecasts leave flicks out. | flick.stet |
+| Opening a link sets your own tiles aside. If you have more than the first, no change to the borrowed run touches them. Keeping the run makes it yours, and giving it back restores your tiles. No stars are saved while a run is borrowed. | That your save holds your own tiles, also through Undo, Redo and other tabs. That only the two buttons keep a run or give it back. That a push from before you kept a run earns nothing. | draft.stet, ../state/saves.stet |
 
-One thing is **checked on every call**: picking up stands the remaining tiles again, and panics if one doesn't fit. No test has made that happen.
+Two things are **checked on every call**:
+
+- A pull is refused unless every tile fits, it makes no sharp bend, and no tile that stays gains or loses a gong. It's proved that no pull gets past that check.
+- Picking up stands the remaining tiles again, and panics if one doesn't fit. No test has made that happen.
 
 These are **only tested**:
 
