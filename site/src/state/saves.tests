@@ -1,3 +1,5 @@
+import json
+import random
 import test_tabs { BrowserTab, css, open_tab }
 
 import ../player { counts, play_to_end, solution_link }
@@ -70,4 +72,77 @@ test "tiles that another tab saves take the place of unsaved ones in that desert
   tab.press("up")
   tab.reload()
   expect counts(tab) == [0, 4, 176]
+}
+
+type Step = stand | pick_up | travel | fill_or_free | dismiss
+
+// A plain model of a tab. Its keys go only straight ahead, so a layout is known by its size.
+data Player {
+  desert: Int = 1,
+  unsaved: Map<Int, Int> = Map(),
+  // The last desert is saved too, so a journey on full storage may leave a notice of its own.
+  has_unsaved_journey: Bool = false,
+  has_dismissed: Bool = false,
+}
+
+fn Player.size(self, saved: Map<Int, Int>) -> Int {
+  @unsaved.get(@desert) else saved.get(@desert) else 1
+}
+
+fn saved_size(tab: BrowserTab, number: Int) -> Int {
+  text = tab.stored(:local, "deserts") else return 1
+  all = json.try_decode<Map<Int, Progress>>(text) else panic("the save can't be read")
+  1 + (all.get(number)?.tiles.size else 0) * 3 / 16
+}
+
+test "as storage fills and empties under two tabs, each one's tiles are saved or it says not" {
+  set_time_limit(120s)
+  var rng = random.new(each(0..6))
+  tabs = [open_tab("/?desert=1"), open_tab("/?desert=1")]
+  var players = [Player {}, Player {}], saved = Map<Int, Int>(), is_full = false
+  for _ in 0..30 {
+    which = rng.below(2)
+    (tab, size) = (tabs[which], players[which].size(saved))
+    step = [Step.stand, :stand, :pick_up, :travel, :fill_or_free, :dismiss][rng.below(6)]
+    edit player = players[which]
+    match step {
+      :stand | :pick_up => {
+        if step == :pick_up and size == 1 { continue }
+        tab.press(if step == :stand { "up" } else { "down" })
+        player.unsaved[player.desert] = if step == :stand { size + 1 } else { size - 1 }
+        player.unsaved.retain((number, tiles) => tiles != (saved.get(number) else 1))
+        player.has_dismissed = false
+      }
+      :travel => {
+        tab.click(if player.desert == 1 { "Next desert" } else { "Previous desert" })
+        player.desert = 3 - player.desert
+        player.has_unsaved_journey = true
+      }
+      :fill_or_free => {
+        is_full = not is_full
+        tab.set_storage_full(is_full)
+      }
+      :dismiss => if notices(tab) > 0 {
+        tab.click("Dismiss")
+        player.has_dismissed = true
+      }
+    }
+
+    if step is :stand | :pick_up | :travel and not is_full {
+      for number, tiles in copy players[which].unsaved {
+        saved[number] = tiles
+        _ = players[1 - which].unsaved.swap_remove(number)
+      }
+
+      players[which] = Player { desert: players[which].desert }
+    }
+
+    for number in 1..=2 { expect saved_size(tab, number) == (saved.get(number) else 1) }
+    for index, model in players {
+      shown = notices(tabs[index])
+      expect counts(tabs[index])[1] == model.size(saved) and shown <= 1
+      if not model.unsaved.is_empty() and not model.has_dismissed { expect shown == 1 }
+      if model.unsaved.is_empty() and not model.has_unsaved_journey { expect shown == 0 }
+    }
+  }
 }
