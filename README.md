@@ -50,6 +50,12 @@ It's written in Stet, whose pages are experimental. It has been tried only in Ch
 - A reload, or leaving the desert and coming back, shows your own tiles.
 - Links have no checksum, so one that's cut between two tiles opens as a shorter run.
 
+## When a save fails
+
+- If the browser has no room, the tab holds on to what it couldn't save: tiles and stars in any desert, the sound setting and the last desert visited. It tries all of them again at its next change, or at the notice's "Try again". Closing or reloading the tab first loses them.
+- Each try that fails leaves one notice showing, even if an earlier one was dismissed. It goes once everything is saved.
+- A late save keeps what other tabs have saved meanwhile. If one saved tiles in a desert where this tab had unsaved ones, this tab takes up the saved tiles. Best stars never go down. For the sound and the last desert, the tab that saves last wins.
+
 ## Where the brief was open
 
 - The push is beat 0, and a beat is 600 ms. That's eight tiles on level sand. Going down gives back at most a third of what the same climb costs.
@@ -87,6 +93,7 @@ The table says how much of each rule is **proved**. The proofs all stop at the s
 | A flick topples one stalled tile, a beat after the last fall. It takes the one that stalled first, and then the one on the older line. Its wave goes on by the usual rules, and nothing that happened before changes. With no flicks, a run is just its push. | Telling which tiles are stalled, and since when. That Flick is offered only at a run's end, that each press makes one flick, and that flicks are forgotten. | flick.stet, wave.stet, score.stet |
 | However often it's flicked, a run has exactly its push's stars. A gong that the push rang keeps its timing, and any other that rings is marked as flicked. | That saves, links, Undo and forecasts leave flicks out. | flick.stet |
 | Opening a link sets your own tiles aside. If you have more than the first, no change to the borrowed run touches them. Keeping the run makes it yours, and giving it back restores your tiles. No stars are saved while a run is borrowed. | That your save holds your own tiles, also through Undo, Redo and other tabs. That only the two buttons keep a run or give it back. That a push from before you kept a run earns nothing. | draft.stet, ../state/saves.stet |
+| What a tab saves has all of its unsaved tiles and stars. It keeps the tiles that it last read in every other desert, and lowers no stars. Unsaved tiles give way only to tiles that were since saved in their own desert, and unsaved stars only to as many or more. | That the save is read just before it's written, that a failed save is tried again, and the notice. A browser has no lock on its storage, so two tabs that save within a few milliseconds can still lose a change. | ledger.stet |
 
 Two things are **checked on every call**:
 
@@ -101,7 +108,7 @@ These are **only tested**:
 - That a pulled stretch is smooth, evenly spaced and passes through the pointer. It tries up to eight curves, and shifts tiles a little off each, so it can refuse a pull for which some stranger shape would fit.
 - That standing tiles have sand between them in every direction, and that a forecast's label hides no tile.
 - A save or a link reads back as the same layout, one from the first version still plays, a link that breaks the rules is refused, and a damaged save keeps its other tiles.
-- What the page draws and does, including interrupted drags, two tabs and a phone's screen.
+- What the page draws and does, including interrupted drags, two tabs, full storage and a phone's screen.
 
 The list of sounds in a run is tested, but nobody has listened to them.
 

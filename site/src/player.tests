@@ -11,16 +11,15 @@ pub const start = (94, 291)
 pub const gong_4 = (521, 229)
 
 // The first desert's solution, as an earlier version wrote it.
-pub const solution_link =
-  "/?desert=1#"
-    + "AAApHgABKR4AAiggAAMmIwAEJSUABSQmAAYjJwAHIicACCInAAkiJwAKIycACyQmAAwlJAANJyIADiggAA8pHQAQ"
-    + "KhoAESoWABIpFAATKREAFCgPABUnDgAWJg0AFyYMABgmDAAZJg0AGicOABsoDwAcKREAHSkUAB4qFgAfKhoAICkd"
-    + "ACEoIAAiJyIAIyUkACQkJgAlIycAJiInACciJwAoIicAKSMnACokJgArJSUALCYjAC0oIAAuKR4ALyobADAqGAAx"
-    + "KhUAMikSADMoEAA0Jw4ANSYNADYmDAA3IgkAOB0HAAQqGQA6Jw4AOycOADwnDgA9Jg0APiYMAD8lCwBAJAoAQSMK"
-    + "AEIiCQBDIQgARCAIAEUfBwBGHgcARx4HAEgeBwBJIgkASiYMAEsoEQBMKhUATSoWAE4qGABPKhkAUCoaAFEqGwBS"
-    + "KR0AUykeAFQpHwBVKCAAViggAFcoIABYKCAAWSggAFooIABbKCAAXCkfAF0pHgBeKR0ACCkeAGApFABhKBAAYicO"
-    + "AGMlCwBkIwoAZSIJAGYgCABnIAgAaCAIAGkgCABqIgkAayMKAGwlDABtJw4AbigRAG8qFABwKhcAcSobAHIpHgBz"
-    + "KCA"
+pub const solution_link = "/?desert=1#"
+  + "AAApHgABKR4AAiggAAMmIwAEJSUABSQmAAYjJwAHIicACCInAAkiJwAKIycACyQmAAwlJAANJyIADiggAA8pHQAQ"
+  + "KhoAESoWABIpFAATKREAFCgPABUnDgAWJg0AFyYMABgmDAAZJg0AGicOABsoDwAcKREAHSkUAB4qFgAfKhoAICkd"
+  + "ACEoIAAiJyIAIyUkACQkJgAlIycAJiInACciJwAoIicAKSMnACokJgArJSUALCYjAC0oIAAuKR4ALyobADAqGAAx"
+  + "KhUAMikSADMoEAA0Jw4ANSYNADYmDAA3IgkAOB0HAAQqGQA6Jw4AOycOADwnDgA9Jg0APiYMAD8lCwBAJAoAQSMK"
+  + "AEIiCQBDIQgARCAIAEUfBwBGHgcARx4HAEgeBwBJIgkASiYMAEsoEQBMKhUATSoWAE4qGABPKhkAUCoaAFEqGwBS"
+  + "KR0AUykeAFQpHwBVKCAAViggAFcoIABYKCAAWSggAFooIABbKCAAXCkfAF0pHgBeKR0ACCkeAGApFABhKBAAYicO"
+  + "AGMlCwBkIwoAZSIJAGYgCABnIAgAaCAIAGkgCABqIgkAayMKAGwlDABtJw4AbigRAG8qFABwKhcAcSobAHIpHgBz"
+  + "KCA"
 
 pub fn move_through(tab: BrowserTab, path: [(Int, Int)]) {
   for (x, y) in path { tab.point_at(board, F64(x), F64(y)) }

@@ -1,13 +1,12 @@
 // The desert's number is in the page's address, so that Back and bookmarks work.
 import browser
 import router
-import storage
 
 import ../rules/puzzle { DesertNumber }
+import ./saves
 
 // An address with no number opens where the player left off.
-live last_visited = storage.slot("last desert", 1)
-var default_number: DesertNumber = DesertNumber.of(@last_visited.value) else 1
+var default_number: DesertNumber = DesertNumber.of(saves.last_desert) else 1
 
 pub live number = number_in_query() else @default_number
 pub live has_number = number_in_query() is not none
@@ -30,5 +29,5 @@ pub fn settle() { router.replace("?desert={@number}") }
 task remember_visit {
   restart on @number
 
-  @last_visited.set(@number)
+  saves.keep_last_desert(@number)
 }

@@ -1,8 +1,8 @@
 import json
 import random
-import test_tabs { BrowserTab, css, open_tab }
+import test_tabs { BrowserTab, css, open_blank_tab, open_tab }
 
-import ../player { counts, play_to_end, solution_link }
+import ../player { counts, draw, play_to_end, solution_link }
 
 with test_tabs
 
@@ -72,6 +72,78 @@ test "tiles that another tab saves take the place of unsaved ones in that desert
   tab.press("up")
   tab.reload()
   expect counts(tab) == [0, 4, 176]
+}
+
+test "unsaved stars are saved later, unless another tab has saved better ones" {
+  set_time_limit(120s)
+  is_first_better = each(true, false)
+  tab = open_tab(solution_link)
+  tab.click("Keep this run")
+  if not is_first_better {
+    tab.click("Reshape")
+    draw(tab, [(548, 365), (548, 420)])
+  }
+
+  tab.set_storage_full(true)
+  play_to_end(tab)
+  expect best(tab) == (if is_first_better { "3 of 3 stars" } else { "1 of 3 stars" })
+  expect notices(tab) == 1
+  tab.set_storage_full(false)
+  tab.store(:local, "deserts", `[[1,{"tiles":"AAApHg","stars":2}]]`)
+  expect counts(tab) == [0, 2, 178] and notices(tab) == if is_first_better { 1 } else { 0 }
+  tab.press("up")
+  tab.reload()
+  expect best(tab) == if is_first_better { "3 of 3 stars" } else { "2 of 3 stars" }
+}
+
+test "unsaved tiles outlast another tab's stars in their desert, and a save that's erased" {
+  tab = fail_to_save()
+  tab.set_storage_full(false)
+  (text, stars) = each((some(`[[1,{"tiles":"AAApHg","stars":1}]]`), 1), (none, 0))
+  tab.store(:local, "deserts", text)
+  expect counts(tab) == [0, 23, 157] and notices(tab) == 1 and not tab.is_disabled("Undo")
+  tab.click("Try again")
+  expect notices(tab) == 0
+  tab.reload()
+  expect counts(tab) == [0, 23, 157] and best(tab) == "{stars} of 3 stars"
+}
+
+test "a late save keeps what another tab saved while this one was frozen" {
+  tab = fail_to_save()
+  tab.click("Next desert")
+  tab.set_storage_full(false)
+  theirs = `[[1,{"tiles":"AAApHgABKR4","stars":0}],[3,{"tiles":"","stars":2}]`
+  tab.store(:local, "deserts", theirs + "]", is_heard: false)
+  tab.press("up")
+  expect (tab.stored(:local, "deserts") else "").starts_with(theirs) and saved_size(tab, 2) == 2
+}
+
+test "the sound and the last desert share the one notice, and are saved with the next change" {
+  tab = open_tab("/")
+  tab.set_storage_full(true)
+  for button in ["Turn sound off", "Next desert"] {
+    tab.click(button)
+    expect notices(tab) == 1
+    tab.click("Dismiss")
+  }
+
+  tab.press("up")
+  tab.click("Try again")
+  expect notices(tab) == 1
+  tab.set_storage_full(false)
+  tab.press("up")
+  expect notices(tab) == 0
+  tab.visit("/")
+  expect tab.is_visible("Desert 2") and tab.is_visible("Turn sound on") and counts(tab)[1] == 3
+}
+
+test "a save that can't be read opens bare with no notice, and is set aside at the next change" {
+  tab = open_blank_tab()
+  tab.store(:local, "deserts", "nonsense")
+  tab.visit("/")
+  expect counts(tab) == [0, 1, 179] and not tab.is_visible("Dismiss")
+  tab.press("up")
+  expect saved_size(tab, 1) == 2 and tab.stored(:local, "deserts.unread") == "nonsense"
 }
 
 type Step = stand | pick_up | travel | fill_or_free | dismiss

@@ -1,22 +1,21 @@
 // Plays a run's sounds as its clock passes them.
 import browser
-import storage
 
 import ../sound/cues { Cue, cues_for }
 import ../sound/instruments
 import ./game
 import ./playback
+import ./saves
 
 // Sounds trail the picture by about a frame, so that each can begin at its own exact time.
 const lag = 20
 
-live setting = storage.slot("sound", true)
-pub live is_on = @setting.value
+pub live is_on = saves.is_sound_on
 
 // A browser allows sound only after a click or a key press, so this is made at the first push.
 var audio: AudioContext? = none
 
-pub fn toggle() { @setting.set(not @is_on) }
+pub fn toggle() { saves.keep_sound(not @is_on) }
 
 task accompany {
   run while playback.is_playing
