@@ -10,6 +10,9 @@ pub const board = css(".pieces")
 pub const start = (94, 291)
 pub const gong_4 = (521, 229)
 
+// Two sharp bends, with a fork between them.
+pub const two_bends = "AAAqGAABKhgAAioYAAMqGAAEISgABSEoAAYhKAAHISgACCoYAAkqGAAKKhgABhgqAAwYKgANGCo"
+
 // The first desert's solution, as an earlier version wrote it.
 pub const solution_link = "/?desert=1#"
   + "AAApHgABKR4AAiggAAMmIwAEJSUABSQmAAYjJwAHIicACCInAAkiJwAKIycACyQmAAwlJAANJyIADiggAA8pHQAQ"

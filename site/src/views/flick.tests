@@ -5,7 +5,9 @@ import ../rules/layout { Layout }
 import ../rules/notation
 import ../rules/puzzle
 import ../rules/samples { at }
-import ../player { copy_link, counts, draw, play_to_end, reshape_solution, says, timings }
+import ../player {
+  copy_link, counts, draw, play_to_end, reshape_solution, says, timings, two_bends,
+}
 
 with test_tabs
 
@@ -13,9 +15,6 @@ with test_tabs
 const one_bend =
   "AAAqFQABKhUAAioVAAMqFQAEKhUABSoVAAYqFQAHKhUACCoVAAkqFQAKKiIACyoKAAwqFQANKhYADioWAA8qFQAQ"
     + "KhYAESoVABIqFgATKhYAFCoVABUqFg"
-
-// Two sharp bends, with a fork between them.
-const two_bends = "AAAqGAABKhgAAioYAAMqGAAEISgABSEoAAYhKAAHISgACCoYAAkqGAAKKhgABhgqAAwYKgANGCo"
 
 const three_stalls =
   "AAAqGAABKhgAAioYAAMqGAAEKhgABSoYAAYqGAAHKhgACCEoAAkhKAADHgcACx4HAAweBwADHikADh4pAA8eKQAQ" + "Hik"
