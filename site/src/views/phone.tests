@@ -1,5 +1,6 @@
 // What has to be on an upright screen, without scrolling.
-import test_tabs { BrowserTab, css, open_blank_tab }
+import random
+import test_tabs { BoundingBox, BrowserTab, css, open_blank_tab }
 
 import ../player { board, play_to_end, two_bends }
 
@@ -37,4 +38,50 @@ test "with a touch screen, the desert, Push, Flick and a borrowed run's notice a
   play_to_end(tab)
   phone.expect_whole(["Push again", "Flick", css(".borrowed")])
   expect tab.bounding_box(board) == desert
+}
+
+// Checks the page as it now stands on each of these screens, and gives the desert's place on each.
+fn look_over(tab: BrowserTab, screens: [(Int, Int)], least_button: F64) -> List<BoundingBox> {
+  screens.map(((width, height)) => {
+    tab.resize(width, height)
+    parts = [board, css(".push"), css(".flick"), css(".borrowed"), css(".toast")].filter(
+      part => tab.is_visible(part)
+    )
+    Phone { tab, width, height }.expect_whole(parts)
+    boxes = parts.map(part => tab.bounding_box(part))
+    for i, box in boxes { expect not boxes[..i].any(other => other.overlaps(box)) }
+    for box in tab.bounding_boxes(css("header button, .actions button")) {
+      expect min(box.width, box.height) >= least_button
+    }
+
+    expect not tab.overflows_horizontally(css("html, header, header button, .actions button"))
+
+    // The desert has most of the screen's height, unless that would make it too wide.
+    desert = boxes[0]
+    expect desert.height > F64(height) * 0.6 or desert.width >= F64(width - 20)
+    desert
+  })
+}
+
+test "on any upright screen, what's needed to play shows whole and apart, and the desert stays put" {
+  set_time_limit(240s)
+  (has_touch, least_button) = each((true, 44.0), (false, 32.0))
+  var rng = random.new(if has_touch { 1 } else { 2 })
+  screens = [(360, 640), (360, 1000), (639, 640), (820, 1180)]
+    + List.filled_by(4, _ => (rng.between(360, 480), rng.between(640, 960)))
+
+  // This desert has the widest name.
+  tab = open_phone("/?desert=888", 360, 640, has_touch).tab
+  deserts = look_over(tab, screens, least_button)
+  tab.visit("/?desert=1")
+  tab.press("up")
+  tab.visit("/?desert=1#{two_bends}")
+  expect look_over(tab, screens, least_button) == deserts
+  play_to_end(tab)
+  expect tab.is_visible("Flick") and look_over(tab, screens, least_button) == deserts
+  tab.set_storage_full(true)
+  tab.click("Keep this run")
+  play_to_end(tab)
+  expect tab.is_visible("Flick") and tab.is_visible(css(".toast"))
+  expect look_over(tab, screens, least_button) == deserts
 }
