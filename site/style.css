@@ -33,3 +33,10 @@
 [data-verdict="late"] { --tone: var(--late); }
 [data-verdict="on_beat"] { --tone: var(--good); }
 [data-verdict="perfect"] { --tone: var(--gold); }
+
+/* Push is at the foot of an upright screen, so a toast that stays goes over the top bar instead. */
+@media (orientation: portrait) {
+  .toasts:has(.toast[data-kind="error"]) { --toasts-inset: 0.5rem 1rem auto auto; }
+  .toast[data-kind="error"] { font-size: 0.85rem; }
+  .toast[data-kind="error"] kbd { display: none; }
+}

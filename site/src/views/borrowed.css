@@ -11,3 +11,10 @@
 p { width: 100%; margin: 0; font-size: 0.85rem; }
 strong { display: block; color: var(--gold); }
 button { flex: auto; padding-inline: 6px; }
+
+/* On a phone the buttons share one row, which is all that app.css leaves room for. */
+@media (orientation: portrait) {
+  .borrowed { display: grid; grid-template-columns: auto auto; }
+  p { grid-column: 1 / -1; }
+  button { font-size: 0.875rem; line-height: 1; white-space: normal; }
+}

@@ -3,7 +3,7 @@ h1 { margin: 0 auto 0 0; font-size: 1.7rem; font-weight: 600; }
 h1 em { color: var(--gold); font-weight: 400; }
 .buttons { display: flex; align-items: center; gap: 2px; }
 
-@media (max-width: 600px) {
+@media (max-width: 600px), (orientation: portrait) {
   header { justify-content: space-between; }
   h1 { width: 100%; font-size: 1.3rem; }
 }
