@@ -1,11 +1,18 @@
-import test_tabs { css, open_tab }
+import test_tabs { BrowserTab, css, open_tab }
 
-import ../player { board, dominoes, draw, move_through, pull, start }
+import ../player {
+  board, counts, dominoes, draw, gong_4, move_through, play_to_end, pull, solution_link, start,
+  timings,
+}
 
 with test_tabs
 
 // Tiles are 18 apart, and stop within 28 of the pointer. So this takes 10 besides the first.
 const east = (294, 291)
+
+const gong_6 = (736, 183)
+const gong_9 = (919, 428)
+const bare_sand = (850, 60)
 
 test "a drag stands tiles behind the pointer, until it's let go" {
   tab = open_tab("/")
@@ -77,4 +84,63 @@ test "a second finger is ignored, and an interrupted touch leaves no tiles" {
   expect dominoes(tab) == 11
   tab.cancel_touch()
   expect dominoes(tab) == 1 and tab.is_disabled("Undo")
+}
+
+fn keep_solution() -> BrowserTab {
+  tab = open_tab(solution_link)
+  tab.click("Keep this run")
+  tab
+}
+
+test "after a reload, a gong or its key leads the only unfinished line there" {
+  set_time_limit(120s)
+  tab = keep_solution()
+  tab.click("Pick up")
+  draw(tab, [(781, 546)])
+  tab.click("Draw")
+  tab.reload()
+  expect counts(tab) == [0, 107, 73]
+  if each(true, false) { draw(tab, [gong_9]) } else { tab.press("9") }
+  expect counts(tab) == [0, 116, 64] and timings(tab)[2] == "9 8.67 Early"
+}
+
+test "with no unfinished line, a press on bare sand or a gong's key lays nothing" {
+  tab = keep_solution()
+  draw(tab, [bare_sand])
+  tab.press("9")
+  expect counts(tab) == [0, 117, 63]
+}
+
+// A line and its fork are both unfinished, and a tile partway along the fork is circled.
+fn circle_within_fork() -> BrowserTab {
+  tab = open_tab("/")
+  draw(tab, [start, east])
+  draw(tab, [(166, 291), (250, 200), (400, 120)])
+  for _ in 0..3 { tab.press("[") }
+  expect counts(tab) == [0, 26, 154] and tab.count(css(".tip[cx='337'][cy='156']")) == 1
+  tab
+}
+
+test "presses on gongs lead the unfinished lines there, the newest first" {
+  tab = circle_within_fork()
+  draw(tab, [gong_6])
+  expect counts(tab) == [0, 43, 137] and timings(tab)[1] == "6 5.11 Early"
+  draw(tab, [gong_4])
+  expect counts(tab) == [0, 55, 125] and timings(tab)[0] == "4 2.87 Early"
+}
+
+test "a gong's key forks from the circled tile, though other lines are unfinished" {
+  tab = circle_within_fork()
+  tab.press("6")
+  expect counts(tab) == [0, 46, 134] and timings(tab)[1] == "6 5.04 Early"
+}
+
+test "after a push, bare sand stands the tiles up, and only then leads an unfinished line" {
+  set_time_limit(120s)
+  tab = circle_within_fork()
+  play_to_end(tab)
+  draw(tab, [bare_sand])
+  expect counts(tab) == [0, 26, 154]
+  draw(tab, [bare_sand])
+  expect dominoes(tab) > 26
 }
