@@ -41,9 +41,33 @@ fn in_reach(layout: Layout, pointer: Spot) -> List<Int> {
 
 // The tile that a drag goes on from, if it begins at `pointer` while `tip` is circled.
 pub fn origin(layout: Layout, tip: Int, pointer: Spot) -> Int? {
+  spec is_on_sand_or_gong = pick(layout, pointer) is none or layout.desert.has_gong_at(pointer)
+  claim if is_on_sand_or_gong and has_unfinished_line(layout) {
+    result is some(from)
+      and (if layout.is_loose_end(tip) {
+        from == tip
+      } else {
+        ends_newest_unfinished(layout, from)
+      })
+  } else {
+    result == pick(layout, pointer)
+  }
+
   picked = pick(layout, pointer)
   leads_on = picked is none or layout.desert.has_gong_at(pointer)
   if leads_on and layout.is_loose_end(tip) { tip } else { picked }
+}
+
+spec fn has_unfinished_line(layout: Layout) -> Bool {
+  any index in 0..layout.tiles.size { layout.is_loose_end(index) }
+}
+
+spec fn ends_newest_unfinished(layout: Layout, end: Int) -> Bool {
+  0 <= end < layout.tiles.size
+    and layout.is_loose_end(end)
+    and (every index, tile in layout.tiles {
+      if layout.is_loose_end(index) { tile.line <= layout.tiles[end].line }
+    })
 }
 
 // How far the pointer is from a tile. The end of a line counts as a little nearer, since someone
