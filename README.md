@@ -11,13 +11,14 @@ It's written in Stet, whose pages are experimental. It has been tried only in Ch
 
 ## How to play
 
-- **Drag from any tile** to carry its line on, or to fork it. Drag back along a line to pick it up. A press on bare sand or on a gong leads the unfinished line there.
+- **Drag from any tile** to carry its line on, or to fork it. Drag back along a line to pick it up.
+- **Press a gong, or bare sand,** to lead an unfinished line there, which is one whose last tile strikes no gong. It's the one whose last tile is circled, or else the newest. After a push, the first press on bare sand only stands the tiles up.
 - **Watch the forecasts.** While you draw, each gong that you could go straight to shows when it would ring. Wander until that's its beat, and then press the gong.
 - **Reshape** a line to mend a miss or a sharp bend. Choose that tool and drag a tile, and the line follows like a string. With any tool, comma and period pull the circled tile 6 units to the line's left and right.
 - **Push.** Until you do, the table forecasts each gong, and the push gives exactly those times. Only a push earns stars. The run plays to a drum, and shows each gong's timing. Drag along the beats to wind it back.
 - **Flick** a line that stalled at a sharp bend, with that button or F, to watch the rest of it fall.
 - You get a star if every gong rings, two if all are within a quarter of a beat, and three if all are within a tenth. "Show me a way" lays a mirage of one solution on the sand.
-- The browser keeps each desert's tiles and best stars, and the share button copies a link to your run. "How to play" lists the keys, which can play the whole game. A gong's number leads the line to it. No key acts on the desert from inside the help or the desert picker's popup.
+- The browser keeps each desert's tiles and best stars, and the share button copies a link to your run. "How to play" lists the keys, which can play the whole game. A gong's number goes on or forks from the circled tile to that gong. If that tile strikes a gong, it leads the newest unfinished line. No key acts on the desert from inside the help or the desert picker's popup.
 - On an upright screen of 360 by 640 or more, the desert, Push, Flick and a borrowed run's notice show whole without scrolling. The desert always leaves room for that notice, so it doesn't move. The notice of a failed save goes over the top bar there.
 
 ## Reshaping
@@ -62,7 +63,7 @@ It's written in Stet, whose pages are experimental. It has been tried only in Ch
 - The push is beat 0, and a beat is 600 ms. That's eight tiles on level sand. Going down gives back at most a third of what the same climb costs.
 - A bend is sharp if a tile is turned more than 40° from the one before. A drag's first five tiles are steered to stay within that, so no fork can leave the inside of a very tight curve.
 - A wave reaches a crossing when it would strike the first tile beyond it, so one that's ahead by less than a tile where the lines meet can lose. Lines that go the same way along exactly the same stretch cross there. A line can cross itself, but a third line can't use a crossing.
-- A line keeps its age when it's carried on later. If picking up tiles leaves a fork as the only way on from a line, it becomes part of that line. If it leaves several, each keeps its own age.
+- A line keeps its age when it's carried on later. If picking up tiles leaves a fork as the only way on from a line, it becomes part of that line. If it leaves several, each keeps its own age, and the line that they leave no longer counts as unfinished, since any tile from there would be another fork.
 - A line ends at its gong, and a gong rings only for the first line to strike it. A last tile that falls over another line onto its gong makes no crossing, so both waves go on.
 - The first tile comes out of the box too, and can't be picked up.
 - A tile that fits is accepted, however many lines there are.
@@ -85,6 +86,7 @@ The table says how much of each rule is **proved**. The proofs all stop at the s
 | No tile falls twice in a run, flicked or not, and a fallen tile stays down for the rest of it. | | wave.stet, flick.stet, tally.stet |
 | When two waves reach a crossing, pushed or flicked, the earlier passes and the later stops. A tie goes to the line that was begun first. Each wave is timed at the first tile beyond the crossing. A last fall onto a gong makes no crossing, and a tile that's flicked just beyond one falls regardless. | | laws.stet, wave.stet, flick.stet |
 | A line keeps its age when it's carried on, and a fork is newer than every line before it. | Telling that a tile is the end of a line. | layout.stet |
+| A press on a gong or on bare sand starts from the circled tile if that ends an unfinished line, and otherwise from the newest such line. A gong's key starts from the circled tile, unless that strikes a gong and some line is unfinished. Then it starts from the newest. | Telling that a tile ends an unfinished line, and which tile a press is on. Laying the tiles from there. | stroke.stet |
 | Picking up takes a tile and all that it leads to, but never the first. The rest stay where they were. Lines keep their order of age, except that a fork left as the only way on joins its parent. | | layout.stet |
 | Reshaping swaps the tiles between two pins, and the box gives or takes the difference. Every other tile stays where it stood, on its own line, and lines keep their order of age. | That tiles keep their lines, and lines their ages. Finding the pins and the tiles between them. Finding a curve that fits, or the reason why none does. | splice.stet |
 | A push topples the first tile on beat 0. Each other tile falls only after the one before it, and never round a bend of over 40°. Away from a crossing, nothing else stops a wave. | That the first tile falls on beat 0. | laws.stet, wave.stet |

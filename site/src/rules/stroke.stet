@@ -54,8 +54,27 @@ pub fn origin(layout: Layout, tip: Int, pointer: Spot) -> Int? {
   }
 
   picked = pick(layout, pointer)
-  leads_on = picked is none or layout.desert.has_gong_at(pointer)
-  if leads_on and layout.is_loose_end(tip) { tip } else { picked }
+  if picked is not none and not layout.desert.has_gong_at(pointer) { return picked }
+  if layout.is_loose_end(tip) { return tip }
+  newest_loose_end(layout) else return picked
+}
+
+// The tile that a gong's key goes on or forks from, while `tip` is circled.
+pub fn key_origin(layout: Layout, tip: Int) -> Int {
+  claim if layout.tiles[tip].gong is not none and has_unfinished_line(layout) {
+    ends_newest_unfinished(layout, result)
+  } else {
+    result == tip
+  }
+
+  if layout.tiles[tip].gong is none { tip } else { newest_loose_end(layout) else tip }
+}
+
+// A line keeps its age when it's carried on, so this needn't be the loose end that was laid last.
+fn newest_loose_end(layout: Layout) -> Int? {
+  indexes(layout.tiles)
+    .filter(index => layout.is_loose_end(index))
+    .max_by(index => layout.tiles[index].line)
 }
 
 spec fn has_unfinished_line(layout: Layout) -> Bool {

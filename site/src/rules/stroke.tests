@@ -26,6 +26,29 @@ test "a press picks the nearest tile, but favors the end of a line" {
   expect pick(straight(), at(190, 329)) is none
 }
 
+test "the newest unfinished line is the one that was begun last, and not carried on last" {
+  var layout = Layout(level_desert(gongs: [Gong { spot: at(200, 500), beat: 2 }]))
+  draw(edit layout, 0, [at(300, 300)])
+  draw(edit layout, 2, [at(300, 150)])
+  fork_end = layout.newest()
+  draw(edit layout, 10, [at(400, 300)])
+  first_end = layout.newest()
+  draw(edit layout, 4, [at(200, 500)])
+  at_gong = layout.newest()
+  for pointer in [at(700, 100), at(200, 485)] {
+    expect [at_gong, 1, first_end].map(tip => origin(layout, tip, pointer))
+      == [some(fork_end), some(fork_end), some(first_end)]
+  }
+
+  expect [at_gong, 1, first_end].map(tip => key_origin(layout, tip)) == [fork_end, 1, first_end]
+}
+
+test "a line that stops where several forks leave it has no end to lead on" {
+  var layout = samples.two_forks_on_one_tile()
+  layout.lift(2)
+  expect origin(layout, 1, at(700, 100)) == samples.tile_at(layout, at(133, 289))
+}
+
 test "a square corner makes a sharp bend" {
   var layout = Layout(level_desert())
   draw(edit layout, 0, [at(300, 300), at(300, 500)])

@@ -10,7 +10,7 @@ import ../rules/pull { Pull, Shape, Snag }
 import ../rules/puzzle { DesertNumber, generate }
 import ../rules/spot { Spot }
 import ../rules/score
-import ../rules/stroke { Stroke, grasp, origin, pick }
+import ../rules/stroke { Stroke, grasp, key_origin, origin, pick }
 import ./address
 import ./playback
 import ./saves
@@ -244,10 +244,10 @@ pub fn steer(degrees: Int) {
   record_change(before)
 }
 
-// Lays tiles from the one at the tip, as a drag from there straight to `spot` would.
+// Lays tiles as a drag straight to `spot` would.
 pub fn lead_to(spot: Spot) {
   prepare_to_edit()
-  begin_drag(@tip, spot)
+  begin_drag(key_origin(@layout, @tip), spot)
   finish_drag()
 }
 
