@@ -218,3 +218,14 @@ test "the keys work just after a step to another desert" {
   tab.press("up")
   expect dominoes(tab) == 2
 }
+
+// A test can't say which physical key is pressed, so these are a German Mac's Option+5 and Option+6
+// in their character and their modifier.
+test "the brackets move the circle when they're typed with Option, but not with Cmd" {
+  tab = open_tab("/")
+  draw(tab, [start, (294, 291)])
+  for (key, x) in [("alt+[", 256), ("alt+]", 274), ("meta+[", 274)] {
+    tab.press(key)
+    expect circled(tab) == [x, 291] and counts(tab) == [0, 11, 169]
+  }
+}
