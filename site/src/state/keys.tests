@@ -229,3 +229,29 @@ test "the brackets move the circle when they're typed with Option, but not with 
     expect circled(tab) == [x, 291] and counts(tab) == [0, 11, 169]
   }
 }
+
+// Windows reports AltGr as Ctrl and Alt together.
+test "a bracket works with any modifiers that can type one, and no other key works with Alt" {
+  set_time_limit(120s)
+  tab = open_tab("/")
+  for key in ["up", "up", "up", "["] { tab.press(key) }
+  middle = circled(tab)
+  for shift in ["", "shift+"] {
+    for held in [
+      "", "alt+", "ctrl+alt+", "ctrl+", "meta+", "meta+alt+", "ctrl+meta+", "ctrl+meta+alt+",
+    ] {
+      is_typed = held is "" | "alt+" | "ctrl+alt+"
+      for (key, back) in [("[", "]"), ("]", "[")] {
+        tab.press("{held}{shift}{key}")
+        expect (circled(tab) != middle) == is_typed
+        if is_typed { tab.press(back) }
+        expect circled(tab) == middle
+      }
+    }
+  }
+
+  for key in ["up", "left", "down", ",", "p", "4"] {
+    tab.press("alt+{key}")
+    expect circled(tab) == middle and counts(tab) == [0, 4, 176]
+  }
+}
