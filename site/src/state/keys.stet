@@ -56,8 +56,15 @@ pub live commands = fixed_commands + game.desert.gongs.map(gong => Command {
 
 var listener = shortcuts.Listener()
 
+// Many keyboards type a bracket with Option, or with AltGr, which Windows reports as Ctrl and Alt.
+// Those are then no part of the shortcut.
+fn as_typed(event: KeyEvent) -> KeyEvent {
+  is_typed_with_alt = event.alt and event.key is "[" | "]"
+  if is_typed_with_alt { KeyEvent { ..event, alt: false, ctrl: false } } else { event }
+}
+
 pub fn press(event: KeyEvent) {
-  move = @listener.press(event, @commands) else return
+  move = @listener.press(as_typed(event), @commands) else return
   match move {
     :ahead => game.steer(0)
     :left => game.steer(-steering)

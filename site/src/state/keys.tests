@@ -219,8 +219,6 @@ test "the keys work just after a step to another desert" {
   expect dominoes(tab) == 2
 }
 
-// A test can't say which physical key is pressed, so these are a German Mac's Option+5 and Option+6
-// in their character and their modifier.
 test "the brackets move the circle when they're typed with Option, but not with Cmd" {
   tab = open_tab("/")
   draw(tab, [start, (294, 291)])
@@ -236,17 +234,15 @@ test "a bracket works with any modifiers that can type one, and no other key wor
   tab = open_tab("/")
   for key in ["up", "up", "up", "["] { tab.press(key) }
   middle = circled(tab)
-  for shift in ["", "shift+"] {
-    for held in [
-      "", "alt+", "ctrl+alt+", "ctrl+", "meta+", "meta+alt+", "ctrl+meta+", "ctrl+meta+alt+",
-    ] {
-      is_typed = held is "" | "alt+" | "ctrl+alt+"
-      for (key, back) in [("[", "]"), ("]", "[")] {
-        tab.press("{held}{shift}{key}")
-        expect (circled(tab) != middle) == is_typed
-        if is_typed { tab.press(back) }
-        expect circled(tab) == middle
-      }
+  for held in [
+    "", "alt+", "ctrl+alt+", "ctrl+", "meta+", "meta+alt+", "ctrl+meta+", "ctrl+meta+alt+",
+  ] {
+    is_typed = held is "" | "alt+" | "ctrl+alt+"
+    for (key, back) in [("[", "]"), ("]", "[")] {
+      tab.press("{held}{key}")
+      expect (circled(tab) != middle) == is_typed
+      if is_typed { tab.press(back) }
+      expect circled(tab) == middle
     }
   }
 
@@ -254,4 +250,13 @@ test "a bracket works with any modifiers that can type one, and no other key wor
     tab.press("alt+{key}")
     expect circled(tab) == middle and counts(tab) == [0, 4, 176]
   }
+}
+
+// A tab has a US keyboard, on which Shift makes a bracket a brace. So these events are made by
+// hand.
+test "a bracket is the same shortcut from any physical key, with or without Shift" {
+  (key, code) = (each("[", "]"), each("Digit5", "Digit6", "Digit9", "Minus"))
+  (alt, ctrl) = each((false, false), (true, false), (true, true))
+  event = KeyEvent { key, code, alt, ctrl, shift: each(false, true) }
+  expect shortcuts.keys_of(as_typed(event)) is some(keys) and keys == key
 }
