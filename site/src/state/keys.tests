@@ -1,7 +1,8 @@
 import test_tabs { BrowserTab, css, open_tab, role, wait }
 
 import ../player {
-  counts, dominoes, draw, has_pins_at, has_tile_at, move_through, pull, says, start, timings,
+  counts, dominoes, draw, has_pins_at, has_tile_at, move_through, play_to_end, pull, says, start,
+  timings, two_bends,
 }
 import ../rules/layout { Layout }
 import ../rules/notation
@@ -259,4 +260,36 @@ test "a bracket is the same shortcut from any physical key, with or without Shif
   (alt, ctrl) = each((false, false), (true, false), (true, true))
   event = KeyEvent { key, code, alt, ctrl, shift: each(false, true) }
   expect shortcuts.keys_of(as_typed(event)) is some(keys) and keys == key
+}
+
+fn hold(tab: BrowserTab, key: Str, repeats: Int, pause: Duration = 30ms) {
+  tab.key_down(key)
+  for _ in 0..repeats {
+    wait(pause)
+    tab.key_repeat(key)
+  }
+
+  tab.key_up(key)
+}
+
+// The run ends 875 ms after its push.
+test "holding P plays the run once" {
+  tab = open_tab("/?desert=1#{two_bends}")
+  repeats = each(1, 2, 15)
+  hold(tab, "p", repeats, pause: 50ms)
+  wait(920ms - 50ms * repeats)
+  expect counts(tab) == [5, 10, 165] and tab.is_visible("Push again")
+}
+
+test "holding F for three seconds flicks once" {
+  tab = open_tab("/?desert=1#{two_bends}")
+  play_to_end(tab)
+  hold(tab, "f", 15, pause: 200ms)
+  expect counts(tab) == [12, 3, 165]
+}
+
+test "the up arrow stands a tile at each repeat" {
+  tab = open_tab("/")
+  hold(tab, "up", 5)
+  expect counts(tab) == [0, 7, 173]
 }
