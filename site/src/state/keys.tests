@@ -293,3 +293,38 @@ test "the up arrow stands a tile at each repeat" {
   hold(tab, "up", 5)
   expect counts(tab) == [0, 7, 173]
 }
+
+test "a held key does what one press does if it pushes or flicks, and otherwise what many do" {
+  set_time_limit(240s)
+  tabs = ["held", "pressed"].map(name => open_tab("/?desert=1#{two_bends}", browser: name))
+  (held, pressed) = (tabs[0], tabs[1])
+  for tab in tabs { tab.set_frame_rate(4) }
+  for command in fixed_commands {
+    keys = command.keys.replace("mod", "ctrl")
+    chord = keys.split('+').list()
+    for key in chord { held.key_down(key) }
+    pressed.press(keys)
+    for _ in 0..3 {
+      wait(750ms)
+      held.key_repeat(chord[chord.size - 1])
+      if command.id is not :push | :flick { pressed.press(keys) }
+    }
+
+    for key in chord { held.key_up(key) }
+    expect held.screen() == pressed.screen()
+    if held.is_visible(css(".tip")) { expect circled(held) == circled(pressed) }
+  }
+}
+
+test "holding Enter or Space on Push or Flick presses it once" {
+  set_time_limit(120s)
+  tab = open_tab("/?desert=1#{two_bends}")
+  tab.set_frame_rate(4)
+  key = each("enter", "space")
+  for (button, fallen) in [("Push", 5), ("Flick", 12)] {
+    tab.focus(button)
+    hold(tab, key, 5, pause: 400ms)
+    wait(2s)
+    expect counts(tab)[0] == fallen
+  }
+}
