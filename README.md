@@ -18,7 +18,9 @@ It's written in Stet, whose pages are experimental. It has been tried only in Ch
 - **Push.** Until you do, the table forecasts each gong, and the push gives exactly those times. Only a push earns stars. The run plays to a drum, and shows each gong's timing. Drag along the beats to wind it back.
 - **Flick** a line that stalled at a sharp bend, with that button or F, to watch the rest of it fall.
 - You get a star if every gong rings, two if all are within a quarter of a beat, and three if all are within a tenth. "Show me a way" lays a mirage of one solution on the sand.
-- The browser keeps each desert's tiles and best stars, and the share button copies a link to your run. "How to play" lists the keys, which can play the whole game. A gong's number goes on or forks from the circled tile to that gong. If that tile strikes a gong, it leads the newest unfinished line. `[` and `]` work however they're typed, as with Option or AltGr, but Cmd with either stays the browser's. No key acts on the desert from inside the help or the desert picker's popup.
+- The browser keeps each desert's tiles and best stars, and the share button copies a link to your run. "How to play" lists the keys, which can play the whole game.
+- A gong's number goes on or forks from the circled tile to that gong. If that tile strikes a gong, it leads the newest unfinished line.
+- Holding P or F is one push, stop or flick, and the other keys repeat. `[` and `]` work however they're typed, as with Option or AltGr, but Cmd with either stays the browser's. No key acts on the desert from inside the help or the desert picker's popup.
 - On an upright screen of 360 by 640 or more, the desert, Push, Flick and a borrowed run's notice show whole without scrolling. The desert always leaves room for that notice, so it doesn't move. The notice of a failed save goes over the top bar there.
 
 ## Reshaping

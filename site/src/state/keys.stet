@@ -65,6 +65,9 @@ fn as_typed(event: KeyEvent) -> KeyEvent {
 
 pub fn press(event: KeyEvent) {
   move = @listener.press(as_typed(event), @commands) else return
+
+  // One press is one push, stop or flick, however long it's held.
+  if event.repeat and move is :push | :flick { return }
   match move {
     :ahead => game.steer(0)
     :left => game.steer(-steering)
