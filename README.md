@@ -19,6 +19,7 @@ It's written in Stet, whose pages are experimental. It has been tried only in Ch
 - **Flick** a line that stalled at a sharp bend, with that button or F, to watch the rest of it fall.
 - You get a star if every gong rings, two if all are within a quarter of a beat, and three if all are within a tenth. "Show me a way" lays a mirage of one solution on the sand.
 - The browser keeps each desert's tiles and best stars, and the share button copies a link to your run. "How to play" lists the keys, which can play the whole game.
+- Keys go by the character typed, so some need a Latin layout.
 - A gong's number goes on or forks from the circled tile to that gong. If that tile strikes a gong, it leads the newest unfinished line.
 - Holding P or F is one push, stop or flick, and the other keys repeat. `[` and `]` work however they're typed, as with Option or AltGr, but Cmd with either stays the browser's. No key acts on the desert from inside the help or the desert picker's popup.
 - On an upright screen of 360 by 640 or more, the desert, Push, Flick and a borrowed run's notice show whole without scrolling. The desert always leaves room for that notice, so it doesn't move. The notice of a failed save goes over the top bar there.
@@ -32,7 +33,7 @@ It's written in Stet, whose pages are experimental. It has been tried only in Ch
 - While you pull, each gong whose result would change shows its forecast on the desert, or that it would fall silent.
 - A whole drag, or one key, is one step of Undo, and is saved or stays borrowed like any other change. Escape or an interrupted touch drops a drag, and letting go where you pressed changes nothing. Reshaping after a push stands the tiles up.
 - A short pull keeps the way that the stretch wandered, so it changes the timing only a little. That fades out over 120 units, and a stretch with a sharp bend gets a fresh curve at once.
-- A pointer within 3 units of where it was pressed hasn't pulled. A press circles its tile, ready for the keys.
+- A pointer within 3 units of where it was pressed hasn't pulled, on a phone too, where that's under 2 pixels. A press circles its tile, ready for the keys.
 - After a key, the circle moves to the stretch's own nearest tile, so it never hops onto a line that's being crossed. The key's pins and forecasts stay until you do something else.
 - A bare desert has nothing to reshape, so a drag from its first tile changes to Draw, as it does from Pick up.
 
@@ -40,7 +41,7 @@ It's written in Stet, whose pages are experimental. It has been tried only in Ch
 
 - A **stalled tile** stands just beyond a sharp bend, and the tile before it has fallen. When a run has ended with one, there's a "Flick" button by Push, and F does the same. At any other moment there's no button, and F does nothing.
 - A flick topples one stalled tile: the one whose tile before it fell first, and then the one on the older line. It falls at the moment when the run ended, even if you've wound on past that. The tiles that it leads to follow at the usual pace, and another sharp bend can be flicked in turn.
-- It's the same run carrying on, with its counts and sounds, and nothing that happened before changes. It ends a beat after its new last fall, and all of it can be wound back and forth. If that's more than 13 beats, only some of them are numbered.
+- It's the same run carrying on, with its counts and sounds, and nothing that happened before changes. It ends a beat after its new last fall, and all of it can be wound back and forth. If that's more than 13 beats, only some of them are numbered. A push alone numbers all its beats, however long it is.
 - A silent gong that rings this way shows its beat, and "Flicked". It still counts as silent, so a run has exactly the stars that its push earned.
 - Whatever stands the tiles up forgets the flicks, and so does "Push again". Forecasts ignore them, and so do the beats marked on the sand. A flick isn't saved, put in a link or made a step of Undo, and it works in a borrowed run too.
 - A flicked wave stops at a crossing that an earlier wave has passed, and gets the usual red cross. If a crossing is in the sharp bend itself, just before the stalled tile, the flick starts beyond it. So that tile falls all the same, and the crossing stays open to the other line.
@@ -70,7 +71,7 @@ It's written in Stet, whose pages are experimental. It has been tried only in Ch
 - The first tile comes out of the box too, and can't be picked up.
 - A tile that fits is accepted, however many lines there are.
 - An interrupted touch drops its whole drag, as Escape does, and Redo can't bring it back.
-- If a saved tile won't stand, the desert opens without it and those that it leads to, and says so. A link with such a tile is refused.
+- If a saved tile won't stand, the desert opens without it and those that it leads to, and says so. A link with such a tile is refused. A save that can't be read at all opens bare, with no notice.
 - When one tab changes a desert, any other that has it open takes up those tiles, and forgets its steps of Undo. A borrowed run stays on the sand, and "Back to my tiles" gives the newer ones.
 
 ## The rules, and how they're checked
