@@ -15,6 +15,6 @@ button { flex: auto; padding-inline: 6px; }
 /* On a phone the buttons share one row, which is all that app.css leaves room for. */
 @media (orientation: portrait) {
   .borrowed { display: grid; grid-template-columns: auto auto; }
-  p { grid-column: 1 / -1; }
+  p { grid-column: 1 / -1; line-height: 1.3; }
   button { font-size: 0.875rem; line-height: 1; white-space: normal; }
 }
