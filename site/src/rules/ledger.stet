@@ -20,7 +20,11 @@ pub type Ledger {
   claim every number, tiles in @unsaved_tiles { tiles != tiles_of(@saved, number) }
   claim every number, stars in @unsaved_stars { stars > stars_of(@saved, number) }
 
-pub fn Ledger.new(saved: Save) -> Ledger { Ledger { saved } }
+pub fn Ledger.new(saved: Save) -> Ledger {
+  claim identical(result.saved, saved) and result.is_saved()
+
+  Ledger { saved }
+}
 
 pub fn Ledger.tiles_in(self, number: Int) -> Text {
   @unsaved_tiles.get(number) else tiles_of(@saved, number)
