@@ -1,6 +1,8 @@
 // Steps that the page tests share.
-import test_tabs { BrowserTab, becomes_true, css, open_tab }
+import json
+import test_tabs { BrowserTab, becomes_true, css, open_tab, role }
 
+import ./rules/ledger { Save }
 import ./rules/notation
 import ./rules/puzzle { DesertNumber }
 
@@ -24,20 +26,26 @@ pub const solution_link = "/?desert=1#"
   + "AGMlCwBkIwoAZSIJAGYgCABnIAgAaCAIAGkgCABqIgkAayMKAGwlDABtJw4AbigRAG8qFABwKhcAcSobAHIpHgBz"
   + "KCA"
 
+expect solution_link == "/?desert=1#{notation.write(puzzle.generate(1).solution)}"
+
 pub fn move_through(tab: BrowserTab, path: [(Int, Int)]) {
   for (x, y) in path { tab.point_at(board, F64(x), F64(y)) }
 }
 
 // Presses at the first point, and drags through the rest without letting go.
-pub fn pull(tab: BrowserTab, path: [(Int, Int)]) {
+pub fn drag_and_hold(tab: BrowserTab, path: [(Int, Int)]) {
   move_through(tab, path[..1])
   tab.pointer_down()
   move_through(tab, path[1..])
 }
 
 pub fn draw(tab: BrowserTab, path: [(Int, Int)]) {
-  pull(tab, path)
+  drag_and_hold(tab, path)
   tab.pointer_up()
+}
+
+pub fn stand_tiles(tab: BrowserTab, count: Int) {
+  for _ in 0..count { tab.press("up") }
 }
 
 pub fn dominoes(tab: BrowserTab) -> Int { tab.count(css(".domino")) }
@@ -48,6 +56,17 @@ pub fn counts(tab: BrowserTab) -> List<Int> {
 }
 
 pub fn timings(tab: BrowserTab) -> List<Text> { tab.texts(css(".results tbody tr")) }
+
+// The open desert's best stars.
+pub fn best(tab: BrowserTab) -> Text { tab.name_of(css(".picker .stars")) }
+
+// How many tiles the browser has saved in a desert. Each but the first takes four bytes, in
+// base 64.
+pub fn saved_size(tab: BrowserTab, number: Int = 1) -> Int {
+  text = tab.stored(:local, "deserts") else return 1
+  all = json.try_decode<Save>(text) else panic("the save can't be read")
+  1 + (all.get(number)?.tiles.size else 0) * 3 / 16
+}
 
 pub fn play_to_end(tab: BrowserTab) {
   tab.set_frame_rate(4)
@@ -65,11 +84,19 @@ pub fn draw_solution(tab: BrowserTab) {
   }
 }
 
-// The desert's own solution, kept, with Reshape in hand.
-pub fn reshape_solution(number: DesertNumber = 1) -> BrowserTab {
+// Opens a link to the desert's own solution, keeps that run, and chooses a tool.
+pub fn keep_solution(number: DesertNumber = 1, tool: Str = "Draw") -> BrowserTab {
   tab = open_tab("/?desert={number}#{notation.write(puzzle.generate(number).solution)}")
   tab.click("Keep this run")
-  tab.click("Reshape")
+  tab.click(tool)
+  tab
+}
+
+// The player has `own` tiles in the first desert, and has just opened a link.
+pub fn open_over_own_tiles(link: Str, own: Int) -> BrowserTab {
+  tab = open_tab("/")
+  stand_tiles(tab, own - 1)
+  tab.visit(link)
   tab
 }
 
@@ -86,7 +113,7 @@ pub fn has_pins_at(tab: BrowserTab, pins: [(Int, Int)]) -> Bool {
 
 // The address that the share button gives, without its host.
 pub fn copy_link(tab: BrowserTab) -> Text {
-  tab.click(test_tabs.role(:button, "Copy a link to this run"))
+  tab.click(role(:button, "Copy a link to this run"))
   (_, some(query)) = (tab.copied() else "").cut('?') else panic("no link was copied")
   "/?{query}"
 }

@@ -1,25 +1,16 @@
 import random
 import test_tabs { BrowserTab, css, open_tab }
 
-import ../player { counts, dominoes, draw, play_to_end, pull, start }
+import ../player {
+  best, counts, dominoes, drag_and_hold, draw, open_over_own_tiles, play_to_end, saved_size,
+  stand_tiles, start,
+}
 
 with test_tabs
 
 // Runs of two and of three tiles.
 const link = "/?desert=1#AAApHg"
 const other_link = "/?desert=1#AAAqFQABKhU"
-
-fn stand_tiles(tab: BrowserTab, count: Int) {
-  for _ in 0..count { tab.press("up") }
-}
-
-// The player has five tiles of their own, and has just opened a link.
-fn open_link_over_own_tiles() -> BrowserTab {
-  tab = open_tab("/")
-  stand_tiles(tab, 4)
-  tab.visit(link)
-  tab
-}
 
 test "one key on a link's run doesn't erase the player's own" {
   tab = open_tab("/")
@@ -32,7 +23,7 @@ test "one key on a link's run doesn't erase the player's own" {
 }
 
 test "Undo and then Redo don't save a link's run over the player's own" {
-  tab = open_link_over_own_tiles()
+  tab = open_over_own_tiles(link, 5)
   tab.click("Undo")
   tab.click("Redo")
   expect dominoes(tab) == 2
@@ -41,7 +32,7 @@ test "Undo and then Redo don't save a link's run over the player's own" {
 }
 
 test "going back from a second link to the first doesn't save it" {
-  tab = open_link_over_own_tiles()
+  tab = open_over_own_tiles(link, 5)
   tab.visit(other_link)
   tab.click("Undo")
   expect dominoes(tab) == 2
@@ -78,21 +69,19 @@ test "a link's solution earns no stars after a second link, but does once it's c
   tab.visit(link)
   tab.click("Undo")
   play_to_end(tab)
-  expect tab.is_visible("Perfect time!") and tab.name_of(css(".picker .stars")) == "0 of 3 stars"
+  expect tab.is_visible("Perfect time!") and best(tab) == "0 of 3 stars"
 
   // This forks from the first tile.
   for key in ["]", "right"] { tab.press(key) }
   play_to_end(tab)
-  expect tab.name_of(css(".picker .stars")) == "3 of 3 stars"
+  expect best(tab) == "3 of 3 stars"
 }
 
 test "a press that lays nothing, or a canceled drag, doesn't make a link's run the player's own" {
   own = each(1, 5)
-  tab = open_tab("/")
-  stand_tiles(tab, own - 1)
-  tab.visit(link)
+  tab = open_over_own_tiles(link, own)
   draw(tab, [(111, 297)])
-  pull(tab, [(111, 297), (294, 350)])
+  drag_and_hold(tab, [(111, 297), (294, 350)])
   expect dominoes(tab) > 5
   tab.press("escape")
   tab.pointer_up()
@@ -112,7 +101,7 @@ test "a tab that was left open builds on what another has saved" {
 }
 
 test "stepping to and from a link leaves what another tab has saved" {
-  one = open_link_over_own_tiles()
+  one = open_over_own_tiles(link, 5)
   stand_tiles(open_tab("/"), 3)
   one.click("Undo")
   one.click("Redo")
@@ -121,7 +110,7 @@ test "stepping to and from a link leaves what another tab has saved" {
 }
 
 test "a link's run stays when another tab saves, and Undo leads to what that tab saved" {
-  one = open_link_over_own_tiles()
+  one = open_over_own_tiles(link, 5)
   stand_tiles(open_tab("/"), 3)
   expect dominoes(one) == 2
   for key in ["up", "ctrl+z"] { one.press(key) }
@@ -145,7 +134,7 @@ test "a drag goes on through another tab's save, unless that's of the same deser
   one = open_tab("/?desert=1")
   stand_tiles(one, 1)
   other = open_tab("/?desert={chosen}")
-  pull(one, [(111, 297), (294, 291)])
+  drag_and_hold(one, [(111, 297), (294, 291)])
   stand_tiles(other, 1)
   one.pointer_up()
   expect dominoes(one) == expected and saved_size(one) == expected
@@ -248,11 +237,4 @@ test "through any links, changes, Undo and Redo, the save has the player's own t
     expect saved_size(tab) == versions[at].own.size
     expect tab.is_visible("Keep this run") == versions[at].is_borrowed
   }
-}
-
-// Each tile but the first takes four bytes, in base 64.
-fn saved_size(tab: BrowserTab) -> Int {
-  saved = tab.stored(:local, "deserts") else return 1
-  (_, some(rest)) = saved.cut_text(`"tiles":"`) else panic("the save has no tiles")
-  1 + rest.cut('"').0.size * 3 / 16
 }

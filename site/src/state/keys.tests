@@ -1,8 +1,8 @@
 import test_tabs { BrowserTab, css, open_tab, role, wait }
 
 import ../player {
-  counts, dominoes, draw, has_pins_at, has_tile_at, move_through, play_to_end, pull, says, start,
-  timings, two_bends,
+  copy_link, counts, dominoes, drag_and_hold, draw, has_pins_at, has_tile_at, move_through,
+  play_to_end, says, start, timings, two_bends,
 }
 import ../rules/layout { Layout }
 import ../rules/notation
@@ -62,8 +62,7 @@ test "on any screen, the help has a key for each gong, which lays what a press o
     var pressed = Layout(desert)
     samples.draw(edit pressed, 0, [gong.spot])
     tab.press("{gong.beat}")
-    tab.click(role(:button, "Copy a link to this run"))
-    expect (tab.copied() else "").ends_with("#{notation.write(pressed)}")
+    expect copy_link(tab) == "/?desert={chosen}#{notation.write(pressed)}"
     tab.press("ctrl+z")
   }
 }
@@ -121,7 +120,7 @@ test "a key that can't pull says why, and is no step of Undo" {
 
 test "Escape or Undo in the middle of a drag ends it, and takes it back" {
   tab = open_tab("/")
-  pull(tab, [start, (294, 291)])
+  drag_and_hold(tab, [start, (294, 291)])
   tab.press(each("escape", "ctrl+z"))
   move_through(tab, [(400, 291)])
   tab.pointer_up()
@@ -130,7 +129,7 @@ test "Escape or Undo in the middle of a drag ends it, and takes it back" {
 
 test "a push in the middle of a drag plays what has been laid" {
   tab = open_tab("/")
-  pull(tab, [start, (294, 291)])
+  drag_and_hold(tab, [start, (294, 291)])
   tab.press("p")
   move_through(tab, [(400, 291)])
   wait(2s)

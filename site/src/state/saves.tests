@@ -1,16 +1,13 @@
-import json
 import random
 import test_tabs { BrowserTab, css, open_blank_tab, open_tab }
 
-import ../player { counts, draw, play_to_end, solution_link }
+import ../player { best, counts, draw, play_to_end, saved_size, solution_link }
 
 with test_tabs
 
 fn notices(tab: BrowserTab) -> Int {
   tab.screen().lines().count(line => line.contains("couldn't be saved"))
 }
-
-fn best(tab: BrowserTab) -> Text { tab.name_of(css(".picker .stars")) }
 
 // Two tiles are saved in the first desert. The storage is full, so a line on to gong 4 isn't.
 fn fail_to_save() -> BrowserTab {
@@ -159,12 +156,6 @@ data Player {
 
 fn Player.size(self, saved: Map<Int, Int>) -> Int {
   @unsaved.get(@desert) else saved.get(@desert) else 1
-}
-
-fn saved_size(tab: BrowserTab, number: Int) -> Int {
-  text = tab.stored(:local, "deserts") else return 1
-  all = json.try_decode<Map<Int, Progress>>(text) else panic("the save can't be read")
-  1 + (all.get(number)?.tiles.size else 0) * 3 / 16
 }
 
 test "as storage fills and empties under two tabs, each one's tiles are saved or it says not" {

@@ -1,8 +1,7 @@
 import test_tabs { BrowserTab, css, open_tab }
 
 import ../player {
-  board, counts, dominoes, draw, gong_4, move_through, play_to_end, pull, solution_link, start,
-  timings,
+  board, counts, dominoes, draw, gong_4, keep_solution, move_through, play_to_end, start, timings,
 }
 
 with test_tabs
@@ -84,12 +83,6 @@ test "a second finger is ignored, and an interrupted touch leaves no tiles" {
   expect dominoes(tab) == 11
   tab.cancel_touch()
   expect dominoes(tab) == 1 and tab.is_disabled("Undo")
-}
-
-fn keep_solution() -> BrowserTab {
-  tab = open_tab(solution_link)
-  tab.click("Keep this run")
-  tab
 }
 
 test "after a reload, a gong or its key leads the only unfinished line there" {

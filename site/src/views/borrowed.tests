@@ -1,6 +1,9 @@
 import test_tabs { BrowserTab, css, open_tab, wait }
 
-import ../player { board, counts, dominoes, draw, play_to_end, start, timings }
+import ../player {
+  best, board, copy_link, counts, dominoes, draw, open_over_own_tiles, play_to_end, stand_tiles,
+  start, timings,
+}
 import ../rules/notation
 import ../rules/puzzle
 
@@ -10,21 +13,11 @@ with test_tabs
 const link = "/?desert=1#AAApHg"
 const buttons: List<Text> = ["Keep this run", "Back to my tiles"]
 
-// The player draws 11 tiles of their own, and then opens a link.
-fn open_over_own_tiles(address: Str) -> BrowserTab {
-  tab = open_tab("/")
-  draw(tab, [start, (294, 291)])
-  tab.visit(address)
-  tab
-}
-
 fn offered(tab: BrowserTab) -> List<Text> { buttons.filter(button => tab.is_visible(button)) }
-
-fn best(tab: BrowserTab) -> Text { tab.name_of(css(".picker .stars")) }
 
 test "a changed run is still borrowed a minute later, until a reload or a trip next door" {
   set_time_limit(120s)
-  tab = open_over_own_tiles(link)
+  tab = open_over_own_tiles(link, 11)
   tab.press("up")
   wait(1m)
   expect counts(tab) == [0, 3, 177] and offered(tab) == buttons
@@ -41,7 +34,7 @@ test "a changed run is still borrowed a minute later, until a reload or a trip n
 
 test "Keep this run saves it, and Undo puts the earlier tiles back in the save" {
   set_time_limit(120s)
-  tab = open_over_own_tiles(link)
+  tab = open_over_own_tiles(link, 11)
   tab.press("up")
   tab.click("Keep this run")
   expect offered(tab).is_empty() and counts(open_tab("/")) == [0, 3, 177]
@@ -52,7 +45,7 @@ test "Keep this run saves it, and Undo puts the earlier tiles back in the save" 
 
 test "a cleared run is still borrowed, and Back to my tiles is one step of Undo" {
   set_time_limit(120s)
-  tab = open_over_own_tiles(link)
+  tab = open_over_own_tiles(link, 11)
   tab.click("Clear")
   expect counts(tab) == [0, 1, 179] and offered(tab) == buttons
   tab.click("Back to my tiles")
@@ -74,7 +67,7 @@ test "with no tiles of the player's own, the buttons go at the first change" {
 
 test "a borrowed solution earns stars only from the first push after it's kept, changed or not" {
   set_time_limit(240s)
-  tab = open_over_own_tiles("/?desert=1#{notation.write(puzzle.generate(1).solution)}")
+  tab = open_over_own_tiles("/?desert=1#{notation.write(puzzle.generate(1).solution)}", 11)
   is_changed = each(true, false)
   if is_changed { draw(tab, [start, (110, 340)]) }
   play_to_end(tab)
@@ -89,9 +82,7 @@ test "a borrowed solution earns stars only from the first push after it's kept, 
 
 test "Tab reaches each button, which stands the tiles up and leaves the keys working" {
   (presses, size) = each((1, 2), (2, 3))
-  tab = open_tab("/")
-  for _ in 0..2 { tab.press("up") }
-  tab.visit(link)
+  tab = open_over_own_tiles(link, 3)
   tab.press_in("Push", "enter")
   expect counts(tab)[0] > 0
   for _ in 0..presses { tab.press("tab") }
@@ -104,16 +95,14 @@ test "Tab reaches each button, which stands the tiles up and leaves the keys wor
 // With two tiles, the player has the very same run as the link.
 test "the notice warns exactly when keeping would replace the player's tiles" {
   own = each(1, 2, 3)
-  tab = open_tab("/")
-  for _ in 1..own { tab.press("up") }
-  tab.visit(link)
+  tab = open_over_own_tiles(link, own)
   expect tab.is_visible("This run is borrowed, and isn't saved.")
   expect tab.has_text(css(".borrowed"), "Keeping it replaces your own tiles.") == (own == 3)
 }
 
 test "tiles that another tab sets up meanwhile are safe too, and Back to my tiles gives them" {
   (tab, other) = (open_tab(link), open_tab("/"))
-  for _ in 0..4 { other.press("up") }
+  stand_tiles(other, 4)
   expect dominoes(tab) == 2 and tab.has_text(css(".borrowed"), "replaces your own tiles")
   tab.press("up")
   other.press("up")
@@ -123,16 +112,15 @@ test "tiles that another tab sets up meanwhile are safe too, and Back to my tile
 }
 
 test "a copied link is to the borrowed run, with its changes" {
-  tab = open_over_own_tiles(link)
+  tab = open_over_own_tiles(link, 11)
   tab.press("up")
-  tab.click("Copy a link to this run")
-  expect (tab.copied() else "").ends_with("#AAApHgABKR4") and offered(tab) == buttons
+  expect copy_link(tab) == "/?desert=1#AAApHgABKR4" and offered(tab) == buttons
 }
 
 test "the notice and Push are on the screen, and neither cover the desert nor move it" {
   set_time_limit(120s)
   (width, height) = each((1280, 800), (390, 800), (360, 760), (844, 390))
-  tab = open_over_own_tiles(link)
+  tab = open_over_own_tiles(link, 11)
   tab.resize(width, height)
   desert = tab.bounding_box(board)
   for box in [tab.bounding_box(css(".borrowed")), tab.bounding_box("Push")] {

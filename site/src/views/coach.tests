@@ -1,6 +1,6 @@
 import test_tabs { open_tab }
 
-import ../player { draw, gong_4, play_to_end, reshape_solution, says, start }
+import ../player { draw, gong_4, keep_solution, play_to_end, says, start }
 
 with test_tabs
 
@@ -32,7 +32,7 @@ test "the advice explains each way of getting stuck" {
 
 test "the advice for a miss is to reshape, before a push and after it" {
   set_time_limit(120s)
-  tab = reshape_solution()
+  tab = keep_solution(tool: "Reshape")
   expect says(tab, "Give it a push!")
   draw(tab, [(548, 365), (548, 420)])
   expect says(tab, "pull its line like a string")

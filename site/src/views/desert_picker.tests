@@ -2,7 +2,7 @@ import codec
 import random
 import test_tabs { css, open_blank_tab, open_tab, wait }
 
-import ../player { counts, dominoes, draw, start }
+import ../player { copy_link, counts, dominoes, draw, start }
 import ../rules/notation
 
 with test_tabs
@@ -121,6 +121,5 @@ test "whichever tile of a save is damaged, it's as if that one had been picked u
   tab.store(:local, "deserts", `[[1,{"tiles":"` + codec.base64_url(bytes) + `"}]]`)
   tab.visit("/?desert=1")
   expect dominoes(tab) == layout.tiles.size
-  tab.click("Copy a link to this run")
-  expect (tab.copied() else "").ends_with("#{notation.write(layout)}")
+  expect copy_link(tab) == "/?desert=1#{notation.write(layout)}"
 }

@@ -6,7 +6,7 @@ import ../rules/notation
 import ../rules/puzzle
 import ../rules/samples { at }
 import ../player {
-  copy_link, counts, draw, play_to_end, reshape_solution, says, timings, two_bends,
+  best, copy_link, counts, draw, keep_solution, play_to_end, says, timings, two_bends,
 }
 
 with test_tabs
@@ -64,9 +64,7 @@ fn is_down(tab: BrowserTab, x: Int, y: Int) -> Bool {
 }
 
 // The stars of the run, and of the desert.
-fn stars(tab: BrowserTab) -> List<Text> {
-  [tab.name_of(css(".outcome .stars")), tab.name_of(css(".picker .stars"))]
-}
+fn stars(tab: BrowserTab) -> List<Text> { [tab.name_of(css(".outcome .stars")), best(tab)] }
 
 test "Flick is offered only once a run has ended, and carries it on to its gong" {
   tab = open_run(one_bend)
@@ -174,7 +172,7 @@ test "a flick earns no stars, and isn't saved, put in a link or made a step of U
   tab.click("Undo")
   expect tab.is_visible("Keep this run") and counts(tab) == [0, 117, 63]
   tab.reload()
-  expect tab.name_of(css(".picker .stars")) == "0 of 3 stars"
+  expect best(tab) == "0 of 3 stars"
 }
 
 test "a flick takes no stars away" {
@@ -190,7 +188,7 @@ test "a flick takes no stars away" {
 
 test "the desert's own solution has nothing to flick" {
   set_time_limit(120s)
-  tab = reshape_solution()
+  tab = keep_solution(tool: "Reshape")
   play_to_end(tab)
   tab.press("f")
   expect counts(tab) == [117, 0, 63] and tab.is_visible("Push again")

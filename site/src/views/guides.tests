@@ -1,7 +1,8 @@
 import test_tabs { BrowserTab, css, open_tab }
 
 import ../player {
-  board, counts, draw, gong_4, move_through, play_to_end, pull, reshape_solution, start, timings,
+  board, counts, drag_and_hold, draw, gong_4, keep_solution, move_through, play_to_end, start,
+  timings,
 }
 
 with test_tabs
@@ -34,8 +35,8 @@ test "a press on a gong's face makes its forecast come true, even with a tile be
 
 test "a pull forecasts just the gongs that it would change, and a push agrees" {
   set_time_limit(120s)
-  tab = reshape_solution()
-  pull(tab, [(285, 229)])
+  tab = keep_solution(tool: "Reshape")
+  drag_and_hold(tab, [(285, 229)])
   expect tab.texts(css(".tag")) == ["63 left"]
   move_through(tab, [(385, 304)])
   shown = tab.texts(css(".tag[data-verdict]"))
@@ -49,7 +50,7 @@ test "a pull forecasts just the gongs that it would change, and a push agrees" {
 test "a forecast's label keeps clear of the tiles and the gongs, on a phone too" {
   set_time_limit(120s)
   (number, width) = each((12, 1280), (12, 390), (1, 1280))
-  tab = reshape_solution(number: number)
+  tab = keep_solution(number: number, tool: "Reshape")
   tab.resize(width, 800)
   label = tab.bounding_box(css(".tag"))
   expect not tab.bounding_boxes(css(".domino, .gong .disc")).any(box => box.overlaps(label))
@@ -60,7 +61,7 @@ test "a forecast's label keeps clear of the tiles and the gongs, on a phone too"
 
 test "a drag says how many tiles are left" {
   tab = open_tab("/")
-  pull(tab, [start, (294, 291)])
+  drag_and_hold(tab, [start, (294, 291)])
   expect tab.is_visible("169 left")
 }
 

@@ -1,6 +1,6 @@
 import test_tabs { css, open_tab, role, wait }
 
-import ../player { counts, draw, draw_solution, gong_4, play_to_end, start, timings }
+import ../player { best, counts, draw, draw_solution, gong_4, play_to_end, start, timings }
 
 with test_tabs
 
@@ -35,7 +35,7 @@ test "a solution earns three stars, which the desert keeps after a worse run" {
   play_to_end(tab)
   expect tab.name_of(css(".outcome .stars")) == "0 of 3 stars"
   tab.reload()
-  expect tab.name_of(css(".picker .stars")) == "3 of 3 stars"
+  expect best(tab) == "3 of 3 stars"
 }
 
 test "before a push, with any tool, the table is a forecast, which the push makes come true" {

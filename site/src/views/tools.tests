@@ -1,8 +1,8 @@
 import test_tabs { css, open_tab }
 
 import ../player {
-  board, copy_link, counts, draw, has_pins_at, has_tile_at, move_through, play_to_end, pull,
-  reshape_solution, says, start, timings,
+  best, board, copy_link, counts, drag_and_hold, draw, has_pins_at, has_tile_at, keep_solution,
+  move_through, play_to_end, says, start, timings,
 }
 
 with test_tabs
@@ -14,7 +14,7 @@ test "a line is pulled until its forecast is Perfect, rings just so, and is one 
   tab = open_tab("/")
   tab.press("4")
   tab.click("Reshape")
-  pull(tab, [(292, 259)])
+  drag_and_hold(tab, [(292, 259)])
   expect has_pins_at(tab, [(112, 288), (472, 235)]) and counts(tab) == [0, 23, 157]
   var y = 259
   while not timings(tab)[0].ends_with("Perfect") {
@@ -34,22 +34,22 @@ test "a line is pulled until its forecast is Perfect, rings just so, and is one 
 
 test "Escape, or letting go where it was pressed, drops a pull and leaves no step of Undo" {
   set_time_limit(120s)
-  tab = reshape_solution()
+  tab = keep_solution(tool: "Reshape")
   solution = copy_link(tab)
-  pull(tab, [(548, 365), (548, 390), (548, 420)])
+  drag_and_hold(tab, [(548, 365), (548, 390), (548, 420)])
   expect has_pins_at(tab, [(394, 453), (680, 476)]) and counts(tab)[2] > 63
   expect timings(tab)[..2] == solved[..2] and "9 8.00" < timings(tab)[2] < "9 8.90"
   if each(true, false) { tab.press("escape") } else { move_through(tab, [(548, 365)]) }
   tab.pointer_up()
   expect copy_link(tab) == solution and timings(tab) == solved
-  expect tab.name_of(css(".picker .stars")) == "0 of 3 stars"
+  expect best(tab) == "0 of 3 stars"
   tab.click("Undo")
   expect tab.is_visible("Keep this run")
 }
 
 test "a fixed tile can't be pulled, and the page says why, but bare sand just does nothing" {
   set_time_limit(120s)
-  tab = reshape_solution()
+  tab = keep_solution(tool: "Reshape")
   solution = copy_link(tab)
   for (x, y, kind) in [
     (94, 291, "first tile"), (158, 322, "fork leaves"), (908, 464, "last tile"),
@@ -115,9 +115,9 @@ test "the older line still wins a tie after a pull, a reload and a link" {
 
 test "the counts add up all through a pull that empties the box" {
   set_time_limit(240s)
-  tab = reshape_solution(number: 12)
+  tab = keep_solution(number: 12, tool: "Reshape")
   before = timings(tab)
-  pull(tab, [(579, 363)])
+  drag_and_hold(tab, [(579, 363)])
   for y in 380..=540 by 20 {
     move_through(tab, [(579, y)])
     standing = tab.count(css(".domino"))
@@ -134,8 +134,8 @@ test "the counts add up all through a pull that empties the box" {
 
 test "a stretch that has no room keeps its last shape, and follows again once it can" {
   set_time_limit(240s)
-  tab = reshape_solution()
-  pull(tab, [(781, 546), (781, 620), (781, 638)])
+  tab = keep_solution(tool: "Reshape")
+  drag_and_hold(tab, [(781, 546), (781, 620), (781, 638)])
   expect has_tile_at(tab, 781, 620) and says(tab, "no room") and tab.is_visible("No room")
   move_through(tab, [(781, 600)])
   expect not says(tab, "no room")
@@ -147,8 +147,8 @@ test "a stretch that has no room keeps its last shape, and follows again once it
 
 test "a stretch between two forks is soon too tight, and letting go keeps what's shown" {
   set_time_limit(120s)
-  tab = reshape_solution()
-  pull(tab, [(183, 349), (175, 357), (140, 390)])
+  tab = keep_solution(tool: "Reshape")
+  drag_and_hold(tab, [(183, 349), (175, 357), (140, 390)])
   expect has_pins_at(tab, [(158, 322), (204, 379)]) and says(tab, "too tight")
   tab.pointer_up()
   tab.reload()
@@ -176,7 +176,7 @@ test "another tab's change ends a pull, which then can't save over it" {
   (one, other) = (open_tab("/"), open_tab("/"))
   other.press("4")
   one.click("Reshape")
-  pull(one, [(292, 259), (292, 359)])
+  drag_and_hold(one, [(292, 259), (292, 359)])
   expect counts(one)[1] > 23 and counts(other)[1] == 23
   other.press("down")
   move_through(one, [(292, 400)])

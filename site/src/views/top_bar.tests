@@ -1,6 +1,6 @@
 import test_tabs { css, open_tab }
 
-import ../player { counts, dominoes, draw, gong_4, play_to_end, start, timings }
+import ../player { best, copy_link, counts, dominoes, draw, gong_4, play_to_end, start, timings }
 import ../rules/puzzle
 import ../rules/samples
 
@@ -16,9 +16,7 @@ test "the sound stays off after a reload" {
 test "a friend who opens a link gets the same run" {
   tab = open_tab("/")
   draw(tab, [start, gong_4])
-  tab.click("Copy a link to this run")
-  (_, some(query)) = (tab.copied() else "").cut('?') else panic("no link was copied")
-  friend = open_tab("/?{query}", browser: "friend")
+  friend = open_tab(copy_link(tab), browser: "friend")
   play_to_end(friend)
   expect timings(friend)[0] == "4 2.95 Early"
 }
@@ -28,7 +26,7 @@ test "a shared solution earns no stars, and doesn't replace the player's own til
   draw(tab, [start, (294, 291)])
   tab.visit("/?desert=1#{notation.write(puzzle.generate(1).solution)}")
   play_to_end(tab)
-  expect tab.is_visible("Perfect time!") and tab.name_of(css(".picker .stars")) == "0 of 3 stars"
+  expect tab.is_visible("Perfect time!") and best(tab) == "0 of 3 stars"
   if each(true, false) { tab.click("Undo") } else { tab.reload() }
   expect dominoes(tab) == 11
 }
