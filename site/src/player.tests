@@ -3,30 +3,14 @@ import json
 import test_tabs { BrowserTab, becomes_true, css, open_tab, role }
 
 import ./rules/ledger { Save }
-import ./rules/notation
 import ./rules/puzzle { DesertNumber }
+import ./runs { link_to }
 
 pub const board = css(".pieces")
 
 // Places in the first desert.
 pub const start = (94, 291)
 pub const gong_4 = (521, 229)
-
-// Two sharp bends, with a fork between them.
-pub const two_bends = "AAAqGAABKhgAAioYAAMqGAAEISgABSEoAAYhKAAHISgACCoYAAkqGAAKKhgABhgqAAwYKgANGCo"
-
-// The first desert's solution, as an earlier version wrote it.
-pub const solution_link = "/?desert=1#"
-  + "AAApHgABKR4AAiggAAMmIwAEJSUABSQmAAYjJwAHIicACCInAAkiJwAKIycACyQmAAwlJAANJyIADiggAA8pHQAQ"
-  + "KhoAESoWABIpFAATKREAFCgPABUnDgAWJg0AFyYMABgmDAAZJg0AGicOABsoDwAcKREAHSkUAB4qFgAfKhoAICkd"
-  + "ACEoIAAiJyIAIyUkACQkJgAlIycAJiInACciJwAoIicAKSMnACokJgArJSUALCYjAC0oIAAuKR4ALyobADAqGAAx"
-  + "KhUAMikSADMoEAA0Jw4ANSYNADYmDAA3IgkAOB0HAAQqGQA6Jw4AOycOADwnDgA9Jg0APiYMAD8lCwBAJAoAQSMK"
-  + "AEIiCQBDIQgARCAIAEUfBwBGHgcARx4HAEgeBwBJIgkASiYMAEsoEQBMKhUATSoWAE4qGABPKhkAUCoaAFEqGwBS"
-  + "KR0AUykeAFQpHwBVKCAAViggAFcoIABYKCAAWSggAFooIABbKCAAXCkfAF0pHgBeKR0ACCkeAGApFABhKBAAYicO"
-  + "AGMlCwBkIwoAZSIJAGYgCABnIAgAaCAIAGkgCABqIgkAayMKAGwlDABtJw4AbigRAG8qFABwKhcAcSobAHIpHgBz"
-  + "KCA"
-
-expect solution_link == "/?desert=1#{notation.write(puzzle.generate(1).solution)}"
 
 pub fn move_through(tab: BrowserTab, path: [(Int, Int)]) {
   for (x, y) in path { tab.point_at(board, F64(x), F64(y)) }
@@ -86,7 +70,7 @@ pub fn draw_solution(tab: BrowserTab) {
 
 // Opens a link to the desert's own solution, keeps that run, and chooses a tool.
 pub fn keep_solution(number: DesertNumber = 1, tool: Str = "Draw") -> BrowserTab {
-  tab = open_tab("/?desert={number}#{notation.write(puzzle.generate(number).solution)}")
+  tab = open_tab(link_to(puzzle.generate(number).solution, number: number))
   tab.click("Keep this run")
   tab.click(tool)
   tab

@@ -5,17 +5,14 @@ import ../player {
   best, counts, dominoes, drag_and_hold, draw, open_over_own_tiles, play_to_end, saved_size,
   stand_tiles, start,
 }
+import ../runs { solution_link, three_tiles, two_tiles }
 
 with test_tabs
-
-// Runs of two and of three tiles.
-const link = "/?desert=1#AAApHg"
-const other_link = "/?desert=1#AAAqFQABKhU"
 
 test "one key on a link's run doesn't erase the player's own" {
   tab = open_tab("/")
   draw(tab, [start, (294, 291)])
-  tab.visit(link)
+  tab.visit(two_tiles)
   tab.press("up")
   expect counts(tab) == [0, 3, 177]
   tab.reload()
@@ -23,7 +20,7 @@ test "one key on a link's run doesn't erase the player's own" {
 }
 
 test "Undo and then Redo don't save a link's run over the player's own" {
-  tab = open_over_own_tiles(link, 5)
+  tab = open_over_own_tiles(two_tiles, 5)
   tab.click("Undo")
   tab.click("Redo")
   expect dominoes(tab) == 2
@@ -32,8 +29,8 @@ test "Undo and then Redo don't save a link's run over the player's own" {
 }
 
 test "going back from a second link to the first doesn't save it" {
-  tab = open_over_own_tiles(link, 5)
-  tab.visit(other_link)
+  tab = open_over_own_tiles(two_tiles, 5)
+  tab.visit(three_tiles)
   tab.click("Undo")
   expect dominoes(tab) == 2
   tab.reload()
@@ -41,7 +38,7 @@ test "going back from a second link to the first doesn't save it" {
 }
 
 test "with no tiles to lose, a change makes a link's run the player's own, unless it's undone" {
-  tab = open_tab(link)
+  tab = open_tab(two_tiles)
   stand_tiles(tab, 1)
   is_undone = each(false, true)
   if is_undone { tab.click("Undo") }
@@ -55,7 +52,7 @@ test "no kind of change saves a link's run over the player's own tiles" {
   tab = open_tab("/")
   stand_tiles(tab, own - 1)
   saved = tab.stored(:local, "deserts")
-  tab.visit(link)
+  tab.visit(two_tiles)
   change = each("up", "down", "4", "Clear")
   if change == "Clear" { tab.click(change) } else { tab.press(change) }
   expect dominoes(tab) != 2 and saved_size(tab) == own
@@ -65,8 +62,8 @@ test "no kind of change saves a link's run over the player's own tiles" {
 
 test "a link's solution earns no stars after a second link, but does once it's changed" {
   set_time_limit(120s)
-  tab = open_tab("/?desert=1#{notation.write(generate(1).solution)}")
-  tab.visit(link)
+  tab = open_tab(solution_link)
+  tab.visit(two_tiles)
   tab.click("Undo")
   play_to_end(tab)
   expect tab.is_visible("Perfect time!") and best(tab) == "0 of 3 stars"
@@ -79,7 +76,7 @@ test "a link's solution earns no stars after a second link, but does once it's c
 
 test "a press that lays nothing, or a canceled drag, doesn't make a link's run the player's own" {
   own = each(1, 5)
-  tab = open_over_own_tiles(link, own)
+  tab = open_over_own_tiles(two_tiles, own)
   draw(tab, [(111, 297)])
   drag_and_hold(tab, [(111, 297), (294, 350)])
   expect dominoes(tab) > 5
@@ -101,7 +98,7 @@ test "a tab that was left open builds on what another has saved" {
 }
 
 test "stepping to and from a link leaves what another tab has saved" {
-  one = open_over_own_tiles(link, 5)
+  one = open_over_own_tiles(two_tiles, 5)
   stand_tiles(open_tab("/"), 3)
   one.click("Undo")
   one.click("Redo")
@@ -110,7 +107,7 @@ test "stepping to and from a link leaves what another tab has saved" {
 }
 
 test "a link's run stays when another tab saves, and Undo leads to what that tab saved" {
-  one = open_over_own_tiles(link, 5)
+  one = open_over_own_tiles(two_tiles, 5)
   stand_tiles(open_tab("/"), 3)
   expect dominoes(one) == 2
   for key in ["up", "ctrl+z"] { one.press(key) }
@@ -159,8 +156,8 @@ test "whichever tab a key is pressed in, the save loses no tile that the key did
 
 type Step = stand | pick_up | undo | redo | open_link | open_other_link | keep | give_back | reload
 
-// A plain model keeps a list of these. Its keys go only straight ahead, as `link` does, so a layout
-// is known by its size and by whether its second tile is that of `other_link`.
+// A plain model keeps a list of these. Its keys go only straight ahead, as `two_tiles` does, so a
+// layout is known by its size and by whether its second tile is that of `three_tiles`.
 data Line { size: Int, is_other: Bool = false }
 data Version { shown: Line, own: Line, is_borrowed: Bool = false }
 
@@ -206,11 +203,11 @@ test "through any links, changes, Undo and Redo, the save has the player's own t
         at = min(at + 1, versions.size - 1)
       }
       :open_link => {
-        tab.visit(link)
+        tab.visit(two_tiles)
         next = Version { shown: Line { size: 2 }, own, is_borrowed: true }
       }
       :open_other_link => {
-        tab.visit(other_link)
+        tab.visit(three_tiles)
         next = Version { shown: Line { size: 3, is_other: true }, own, is_borrowed: true }
       }
       :keep => if before.is_borrowed {

@@ -2,12 +2,12 @@ import test_tabs { BrowserTab, css, open_tab, role, wait }
 
 import ../player {
   copy_link, counts, dominoes, drag_and_hold, draw, has_pins_at, has_tile_at, move_through,
-  play_to_end, says, start, timings, two_bends,
+  play_to_end, says, start, timings,
 }
 import ../rules/layout { Layout }
-import ../rules/notation
 import ../rules/puzzle
 import ../rules/samples
+import ../runs { link_to, two_bends }
 
 with test_tabs
 
@@ -62,7 +62,7 @@ test "on any screen, the help has a key for each gong, which lays what a press o
     var pressed = Layout(desert)
     samples.draw(edit pressed, 0, [gong.spot])
     tab.press("{gong.beat}")
-    expect copy_link(tab) == "/?desert={chosen}#{notation.write(pressed)}"
+    expect copy_link(tab) == link_to(pressed, number: chosen)
     tab.press("ctrl+z")
   }
 }
@@ -273,7 +273,7 @@ fn hold(tab: BrowserTab, key: Str, repeats: Int, pause: Duration = 30ms) {
 
 // The run ends 875 ms after its push.
 test "holding P plays the run once" {
-  tab = open_tab("/?desert=1#{two_bends}")
+  tab = open_tab(two_bends)
   repeats = each(1, 2, 15)
   hold(tab, "p", repeats, pause: 50ms)
   wait(920ms - 50ms * repeats)
@@ -281,7 +281,7 @@ test "holding P plays the run once" {
 }
 
 test "holding F for three seconds flicks once" {
-  tab = open_tab("/?desert=1#{two_bends}")
+  tab = open_tab(two_bends)
   play_to_end(tab)
   hold(tab, "f", 15, pause: 200ms)
   expect counts(tab) == [12, 3, 165]
@@ -295,7 +295,7 @@ test "the up arrow stands a tile at each repeat" {
 
 test "a held key does what one press does if it pushes or flicks, and otherwise what many do" {
   set_time_limit(240s)
-  tabs = ["held", "pressed"].map(name => open_tab("/?desert=1#{two_bends}", browser: name))
+  tabs = ["held", "pressed"].map(name => open_tab(two_bends, browser: name))
   (held, pressed) = (tabs[0], tabs[1])
   for tab in tabs { tab.set_frame_rate(4) }
   for command in fixed_commands {
@@ -317,7 +317,7 @@ test "a held key does what one press does if it pushes or flicks, and otherwise 
 
 test "holding Enter or Space on Push or Flick presses it once" {
   set_time_limit(120s)
-  tab = open_tab("/?desert=1#{two_bends}")
+  tab = open_tab(two_bends)
   tab.set_frame_rate(4)
   key = each("enter", "space")
   for (button, fallen) in [("Push", 5), ("Flick", 12)] {

@@ -1,7 +1,8 @@
 import random
 import test_tabs { BrowserTab, css, open_blank_tab, open_tab }
 
-import ../player { best, counts, draw, play_to_end, saved_size, solution_link }
+import ../player { best, counts, draw, play_to_end, saved_size }
+import ../runs { solution_link }
 
 with test_tabs
 

@@ -4,20 +4,17 @@ import ../player {
   best, board, copy_link, counts, dominoes, draw, open_over_own_tiles, play_to_end, stand_tiles,
   start, timings,
 }
-import ../rules/notation
-import ../rules/puzzle
+import ../runs { solution_link, two_tiles }
 
 with test_tabs
 
-// A run of two tiles.
-const link = "/?desert=1#AAApHg"
 const buttons: List<Text> = ["Keep this run", "Back to my tiles"]
 
 fn offered(tab: BrowserTab) -> List<Text> { buttons.filter(button => tab.is_visible(button)) }
 
 test "a changed run is still borrowed a minute later, until a reload or a trip next door" {
   set_time_limit(120s)
-  tab = open_over_own_tiles(link, 11)
+  tab = open_over_own_tiles(two_tiles, 11)
   tab.press("up")
   wait(1m)
   expect counts(tab) == [0, 3, 177] and offered(tab) == buttons
@@ -34,7 +31,7 @@ test "a changed run is still borrowed a minute later, until a reload or a trip n
 
 test "Keep this run saves it, and Undo puts the earlier tiles back in the save" {
   set_time_limit(120s)
-  tab = open_over_own_tiles(link, 11)
+  tab = open_over_own_tiles(two_tiles, 11)
   tab.press("up")
   tab.click("Keep this run")
   expect offered(tab).is_empty() and counts(open_tab("/")) == [0, 3, 177]
@@ -45,7 +42,7 @@ test "Keep this run saves it, and Undo puts the earlier tiles back in the save" 
 
 test "a cleared run is still borrowed, and Back to my tiles is one step of Undo" {
   set_time_limit(120s)
-  tab = open_over_own_tiles(link, 11)
+  tab = open_over_own_tiles(two_tiles, 11)
   tab.click("Clear")
   expect counts(tab) == [0, 1, 179] and offered(tab) == buttons
   tab.click("Back to my tiles")
@@ -57,7 +54,7 @@ test "a cleared run is still borrowed, and Back to my tiles is one step of Undo"
 }
 
 test "with no tiles of the player's own, the buttons go at the first change" {
-  tab = open_tab(link)
+  tab = open_tab(two_tiles)
   expect offered(tab) == buttons
   tab.press("up")
   expect offered(tab).is_empty()
@@ -67,7 +64,7 @@ test "with no tiles of the player's own, the buttons go at the first change" {
 
 test "a borrowed solution earns stars only from the first push after it's kept, changed or not" {
   set_time_limit(240s)
-  tab = open_over_own_tiles("/?desert=1#{notation.write(puzzle.generate(1).solution)}", 11)
+  tab = open_over_own_tiles(solution_link, 11)
   is_changed = each(true, false)
   if is_changed { draw(tab, [start, (110, 340)]) }
   play_to_end(tab)
@@ -82,7 +79,7 @@ test "a borrowed solution earns stars only from the first push after it's kept, 
 
 test "Tab reaches each button, which stands the tiles up and leaves the keys working" {
   (presses, size) = each((1, 2), (2, 3))
-  tab = open_over_own_tiles(link, 3)
+  tab = open_over_own_tiles(two_tiles, 3)
   tab.press_in("Push", "enter")
   expect counts(tab)[0] > 0
   for _ in 0..presses { tab.press("tab") }
@@ -95,13 +92,13 @@ test "Tab reaches each button, which stands the tiles up and leaves the keys wor
 // With two tiles, the player has the very same run as the link.
 test "the notice warns exactly when keeping would replace the player's tiles" {
   own = each(1, 2, 3)
-  tab = open_over_own_tiles(link, own)
+  tab = open_over_own_tiles(two_tiles, own)
   expect tab.is_visible("This run is borrowed, and isn't saved.")
   expect tab.has_text(css(".borrowed"), "Keeping it replaces your own tiles.") == (own == 3)
 }
 
 test "tiles that another tab sets up meanwhile are safe too, and Back to my tiles gives them" {
-  (tab, other) = (open_tab(link), open_tab("/"))
+  (tab, other) = (open_tab(two_tiles), open_tab("/"))
   stand_tiles(other, 4)
   expect dominoes(tab) == 2 and tab.has_text(css(".borrowed"), "replaces your own tiles")
   tab.press("up")
@@ -112,7 +109,7 @@ test "tiles that another tab sets up meanwhile are safe too, and Back to my tile
 }
 
 test "a copied link is to the borrowed run, with its changes" {
-  tab = open_over_own_tiles(link, 11)
+  tab = open_over_own_tiles(two_tiles, 11)
   tab.press("up")
   expect copy_link(tab) == "/?desert=1#AAApHgABKR4" and offered(tab) == buttons
 }
@@ -120,7 +117,7 @@ test "a copied link is to the borrowed run, with its changes" {
 test "the notice and Push are on the screen, and neither cover the desert nor move it" {
   set_time_limit(120s)
   (width, height) = each((1280, 800), (390, 800), (360, 760), (844, 390))
-  tab = open_over_own_tiles(link, 11)
+  tab = open_over_own_tiles(two_tiles, 11)
   tab.resize(width, height)
   desert = tab.bounding_box(board)
   for box in [tab.bounding_box(css(".borrowed")), tab.bounding_box("Push")] {

@@ -4,6 +4,7 @@ import test_tabs { css, open_blank_tab, open_tab, wait }
 
 import ../player { copy_link, counts, dominoes, draw, start }
 import ../rules/notation
+import ../runs { link_to }
 
 with test_tabs
 
@@ -121,5 +122,5 @@ test "whichever tile of a save is damaged, it's as if that one had been picked u
   tab.store(:local, "deserts", `[[1,{"tiles":"` + codec.base64_url(bytes) + `"}]]`)
   tab.visit("/?desert=1")
   expect dominoes(tab) == layout.tiles.size
-  expect copy_link(tab) == "/?desert=1#{notation.write(layout)}"
+  expect copy_link(tab) == link_to(layout)
 }

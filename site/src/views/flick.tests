@@ -1,49 +1,16 @@
-// The cases from the ticket for flicking, which are all in the first desert.
+// Flicking, in the first desert.
 import test_tabs { BrowserTab, becomes_true, css, open_tab, wait }
 
 import ../rules/layout { Layout }
 import ../rules/notation
 import ../rules/puzzle
 import ../rules/samples { at }
-import ../player {
-  best, copy_link, counts, draw, keep_solution, play_to_end, says, timings, two_bends,
-}
+import ../player { best, copy_link, counts, draw, keep_solution, play_to_end, says, timings }
+import ../runs { bent_solution, link_to, one_bend, spurred_solution, three_stalls, two_bends }
 
 with test_tabs
 
-// A line to gong 4, with a sharp bend halfway.
-const one_bend =
-  "AAAqFQABKhUAAioVAAMqFQAEKhUABSoVAAYqFQAHKhUACCoVAAkqFQAKKiIACyoKAAwqFQANKhYADioWAA8qFQAQ"
-    + "KhYAESoVABIqFgATKhYAFCoVABUqFg"
-
-const three_stalls =
-  "AAAqGAABKhgAAioYAAMqGAAEKhgABSoYAAYqGAAHKhgACCEoAAkhKAADHgcACx4HAAweBwADHikADh4pAA8eKQAQ" + "Hik"
-
-// The solution, with a sharp bend on the way to gong 4.
-const bent_solution =
-  "AAApHgABKR4AAiggAAMmIwAEJSUABSQmAAYjJwAHIicACCInAAkiJwAKIycACyQmAAwlJAANJyIADiggAA8pHQAQ"
-    + "KhoAESoWABIpFAATKREAFCgPABUnDgAWJg0AFyYMABgmDAAZJg0AGicOABsoDwAcKREAHSkUAB4qFgAfKhoAICkd"
-    + "ACEoIAAiJyIAIyUkACQkJgAlIycAJiInACciJwAoIicAKSMnACokJgArJSUALCYjAC0oIAAuKR4ALyobADAqGAAx"
-    + "KhUAMikSADMoEAA0Jw4ANSYNADYmDAA3IgkAOB0HAAQqGQA6Jw4AOycOADwnDgA9Jg0APiYMAD8lCwBAJAoAQSMK"
-    + "AEIiCQBDIQgARCAIAEUfBwBGHgcARx4HAEgeBwBJIgkASiYMAEsoEQBMKhUATSoWAE4qGABPKhkAUCoaAFEqGwBS"
-    + "KR0AUykeAFQpHwBVKCAAViggAFcoIABYKCAAWSggAFooIABbKCAAXCkfAF0pHgBeKR0ACCkeAGApFABhKBAAYicO"
-    + "AGMlCwBkIwoAZRwEAGYmDQBnIAgAaCAIAGkgCABqIgkAayMKAGwlDABtJw4AbigRAG8qFABwKhcAcSobAHIpHgBz"
-    + "KCA"
-
-// The solution, with a spur that stalls.
-const spurred_solution =
-  "AAApHgABKR4AAiggAAMmIwAEJSUABSQmAAYjJwAHIicACCInAAkiJwAKIycACyQmAAwlJAANJyIADiggAA8pHQAQ"
-    + "KhoAESoWABIpFAATKREAFCgPABUnDgAWJg0AFyYMABgmDAAZJg0AGicOABsoDwAcKREAHSkUAB4qFgAfKhoAICkd"
-    + "ACEoIAAiJyIAIyUkACQkJgAlIycAJiInACciJwAoIicAKSMnACokJgArJSUALCYjAC0oIAAuKR4ALyobADAqGAAx"
-    + "KhUAMikSADMoEAA0Jw4ANSYNADYmDAA3IgkAOB0HAAQqGQA6Jw4AOycOADwnDgA9Jg0APiYMAD8lCwBAJAoAQSMK"
-    + "AEIiCQBDIQgARCAIAEUfBwBGHgcARx4HAEgeBwBJIgkASiYMAEsoEQBMKhUATSoWAE4qGABPKhkAUCoaAFEqGwBS"
-    + "KR0AUykeAFQpHwBVKCAAViggAFcoIABYKCAAWSggAFooIABbKCAAXCkfAF0pHgBeKR0ACCkeAGApFABhKBAAYicO"
-    + "AGMlCwBkIwoAZSIJAGYgCABnIAgAaCAIAGkgCABqIgkAayMKAGwlDABtJw4AbigRAG8qFABwKhcAcSobAHIpHgBz"
-    + "KCAAHxoqAHUaKgB2Gio"
-
 const slider = "Moment of the run"
-
-fn open_run(tiles: Str) -> BrowserTab { open_tab("/?desert=1#{tiles}") }
 
 fn wait_for_end(tab: BrowserTab) { expect becomes_true(20s, () => tab.is_visible("Push again")) }
 
@@ -52,8 +19,8 @@ fn flick_to_end(tab: BrowserTab) {
   wait_for_end(tab)
 }
 
-fn pushed_and_flicked(tiles: Str) -> BrowserTab {
-  tab = open_run(tiles)
+fn pushed_and_flicked(link: Str) -> BrowserTab {
+  tab = open_tab(link)
   play_to_end(tab)
   flick_to_end(tab)
   tab
@@ -67,7 +34,7 @@ fn is_down(tab: BrowserTab, x: Int, y: Int) -> Bool {
 fn stars(tab: BrowserTab) -> List<Text> { [tab.name_of(css(".outcome .stars")), best(tab)] }
 
 test "Flick is offered only once a run has ended, and carries it on to its gong" {
-  tab = open_run(one_bend)
+  tab = open_tab(one_bend)
   tab.press("f")
   expect not tab.is_visible("Flick") and counts(tab) == [0, 23, 157]
   tab.click("Push")
@@ -106,7 +73,7 @@ test "a press on bare sand forgets the flick, and the forecast ignores it" {
 }
 
 test "whatever stands the tiles up forgets a flick, even while it plays" {
-  tab = open_run(one_bend)
+  tab = open_tab(one_bend)
   play_to_end(tab)
   tab.click("Flick")
   if each(true, false) { tab.click(each("Stop", "Keep this run")) } else { tab.press("]") }
@@ -116,7 +83,7 @@ test "whatever stands the tiles up forgets a flick, even while it plays" {
 }
 
 test "a run that's wound back can't be flicked, and one that's wound on is flicked at its end" {
-  tab = open_run(one_bend)
+  tab = open_tab(one_bend)
   play_to_end(tab)
   tab.type(slider, "1400")
   tab.press("f")
@@ -129,7 +96,7 @@ test "a run that's wound back can't be flicked, and one that's wound on is flick
 }
 
 test "F flicks each of two bends in turn, and then does nothing" {
-  tab = open_run(two_bends)
+  tab = open_tab(two_bends)
   play_to_end(tab)
   expect counts(tab) == [5, 10, 165]
   for expected in [[12, 3, 165], [15, 0, 165]] {
@@ -144,7 +111,7 @@ test "F flicks each of two bends in turn, and then does nothing" {
 }
 
 test "three stalls are flicked in order, by the button and then the key" {
-  tab = open_run(three_stalls)
+  tab = open_tab(three_stalls)
   play_to_end(tab)
   expect counts(tab) == [9, 9, 162]
   for turn, (x, y, fallen) in [(154, 274, 12), (154, 308, 16), (247, 307, 18)] {
@@ -158,7 +125,7 @@ test "three stalls are flicked in order, by the button and then the key" {
 
 test "a flick earns no stars, and isn't saved, put in a link or made a step of Undo" {
   set_time_limit(120s)
-  tab = open_run(bent_solution)
+  tab = open_tab(bent_solution())
   tab.click("Keep this run")
   play_to_end(tab)
   expect counts(tab) == [103, 14, 63] and timings(tab)[0] == "4 – Silent"
@@ -168,7 +135,7 @@ test "a flick earns no stars, and isn't saved, put in a link or made a step of U
   expect timings(tab) == ["4 11.68 Flicked", "6 5.93 Perfect", "9 8.95 Perfect"]
   expect stars(tab) == ["0 of 3 stars", "0 of 3 stars"]
   expect saved is not none and tab.stored(:local, "deserts") == saved
-  expect copy_link(tab) == "/?desert=1#{bent_solution}"
+  expect copy_link(tab) == bent_solution()
   tab.click("Undo")
   expect tab.is_visible("Keep this run") and counts(tab) == [0, 117, 63]
   tab.reload()
@@ -177,7 +144,7 @@ test "a flick earns no stars, and isn't saved, put in a link or made a step of U
 
 test "a flick takes no stars away" {
   set_time_limit(120s)
-  tab = open_run(spurred_solution)
+  tab = open_tab(spurred_solution())
   tab.click("Keep this run")
   play_to_end(tab)
   expect counts(tab) == [117, 3, 60] and stars(tab) == ["3 of 3 stars", "3 of 3 stars"]
@@ -202,7 +169,7 @@ test "a run that's flicked many times numbers fewer of its beats, and winds thro
     expect zigzag.stand(step - 1, at(94 + 12 * step, 291 + 14 * (step % 2)))
   }
 
-  tab = open_run(notation.write(zigzag))
+  tab = open_tab(link_to(zigzag))
   play_to_end(tab)
   while tab.is_visible("Flick") { flick_to_end(tab) }
   expect counts(tab) == [16, 0, 164]
@@ -212,7 +179,7 @@ test "a run that's flicked many times numbers fewer of its beats, and winds thro
 }
 
 test "the coach mentions Flick just when it's offered, with any tool, and suggests Reshape" {
-  tab = open_run(one_bend)
+  tab = open_tab(one_bend)
   tab.click(each("Draw", "Pick up"))
   expect not says(tab, "Flick")
   play_to_end(tab)
@@ -223,7 +190,7 @@ test "the coach mentions Flick just when it's offered, with any tool, and sugges
 
 test "the coach offers Flick beside its review of a run that earned stars" {
   set_time_limit(120s)
-  tab = open_run(spurred_solution)
+  tab = open_tab(spurred_solution())
   is_pulled = each(true, false)
   tab.click("Reshape")
   if is_pulled { draw(tab, [(777, 541), (785, 480)]) }
@@ -242,7 +209,7 @@ test "the help explains Flick, and lists its key" {
 test "Flick is by Push on any screen, moves nothing, and can be pressed twice without harm" {
   set_time_limit(120s)
   (width, height) = each((1280, 800), (360, 760), (844, 390))
-  tab = open_run(one_bend)
+  tab = open_tab(one_bend)
   if each(true, false) { tab.click("Keep this run") }
   tab.resize(width, height)
   before = tab.bounding_box(css(".pushes"))

@@ -2,7 +2,8 @@
 import random
 import test_tabs { BoundingBox, BrowserTab, css, open_blank_tab }
 
-import ../player { board, play_to_end, two_bends }
+import ../player { board, play_to_end }
+import ../runs { two_bends }
 
 with test_tabs
 
@@ -32,7 +33,7 @@ test "with a touch screen, the desert, Push, Flick and a borrowed run's notice a
   phone.expect_whole([board, "Push"])
   desert = tab.bounding_box(board)
   tab.press("up")
-  tab.visit("/?desert=1#{two_bends}")
+  tab.visit(two_bends)
   phone.expect_whole(["Push", css(".borrowed"), "Keep this run", "Back to my tiles"])
   expect tab.bounding_box(board) == desert
   play_to_end(tab)
@@ -75,7 +76,7 @@ test "on any upright screen, what's needed to play shows whole and apart, and th
   deserts = look_over(tab, screens, least_button)
   tab.visit("/?desert=1")
   tab.press("up")
-  tab.visit("/?desert=1#{two_bends}")
+  tab.visit(two_bends)
   expect look_over(tab, screens, least_button) == deserts
   play_to_end(tab)
   expect tab.is_visible("Flick") and look_over(tab, screens, least_button) == deserts

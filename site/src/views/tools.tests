@@ -4,6 +4,7 @@ import ../player {
   best, board, copy_link, counts, drag_and_hold, draw, has_pins_at, has_tile_at, keep_solution,
   move_through, play_to_end, says, start, timings,
 }
+import ../runs { one_bend }
 
 with test_tabs
 
@@ -75,10 +76,7 @@ test "a pull after a push stands the tiles up, mends a sharp bend, and leaves a 
   set_time_limit(120s)
   tab = open_tab("/")
   draw(tab, [start, (294, 291)])
-  tab.visit(
-    "/?desert=1#AAAqFQABKhUAAioVAAMqFQAEKhUABSoVAAYqFQAHKhUACCoVAAkqFQAKKiIACyoKAAwqFQAN"
-      + "KhYADioWAA8qFQAQKhYAESoVABIqFgATKhYAFCoVABUqFg"
-  )
+  tab.visit(one_bend)
   play_to_end(tab)
   expect counts(tab) == [12, 11, 157]
   tab.click("Reshape")

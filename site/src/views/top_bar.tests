@@ -1,8 +1,8 @@
 import test_tabs { css, open_tab }
 
 import ../player { best, copy_link, counts, dominoes, draw, gong_4, play_to_end, start, timings }
-import ../rules/puzzle
 import ../rules/samples
+import ../runs { link_to, solution_link }
 
 with test_tabs
 
@@ -24,7 +24,7 @@ test "a friend who opens a link gets the same run" {
 test "a shared solution earns no stars, and doesn't replace the player's own tiles" {
   tab = open_tab("/")
   draw(tab, [start, (294, 291)])
-  tab.visit("/?desert=1#{notation.write(puzzle.generate(1).solution)}")
+  tab.visit(solution_link)
   play_to_end(tab)
   expect tab.is_visible("Perfect time!") and best(tab) == "0 of 3 stars"
   if each(true, false) { tab.click("Undo") } else { tab.reload() }
@@ -32,7 +32,7 @@ test "a shared solution earns no stars, and doesn't replace the player's own til
 }
 
 test "a link with 42 lines opens and plays, and a drag can add another" {
-  tab = open_tab("/?desert=1#{notation.write(samples.feather())}")
+  tab = open_tab(link_to(samples.feather()))
   play_to_end(tab)
   expect counts(tab) == [64, 0, 116]
   draw(tab, [start, (110, 340)])
