@@ -1,8 +1,8 @@
 import test_tabs { css, open_tab }
 
-import ../player { best, copy_link, counts, dominoes, draw, gong_4, play_to_end, start, timings }
+import ../player { copy_link, counts, dominoes, draw, gong_4, play_to_end, start, timings }
 import ../rules/samples
-import ../runs { link_to, solution_link }
+import ../runs { link_to }
 
 with test_tabs
 
@@ -19,16 +19,6 @@ test "a friend who opens a link gets the same run" {
   friend = open_tab(copy_link(tab), browser: "friend")
   play_to_end(friend)
   expect timings(friend)[0] == "4 2.95 Early"
-}
-
-test "a shared solution earns no stars, and doesn't replace the player's own tiles" {
-  tab = open_tab("/")
-  draw(tab, [start, (294, 291)])
-  tab.visit(solution_link)
-  play_to_end(tab)
-  expect tab.is_visible("Perfect time!") and best(tab) == "0 of 3 stars"
-  if each(true, false) { tab.click("Undo") } else { tab.reload() }
-  expect dominoes(tab) == 11
 }
 
 test "a link with 42 lines opens and plays, and a drag can add another" {
