@@ -1,6 +1,6 @@
 import test_tabs { css, open_tab }
 
-import ./player { board, counts, draw, gong_4, start }
+import ./player { counts }
 import ./rules/puzzle
 
 with test_tabs
@@ -12,17 +12,6 @@ test "the page opens on the first desert, with one tile standing" {
   expect tab.texts(css(".gong .disc")) == desert.gongs.map(gong => "{gong.beat}")
   expect tab.attribute(css(".domino"), "transform")
     == "translate({desert.start.x} {desert.start.y})"
-}
-
-test "on a phone the desert is turned upright, and fits with the Push button" {
-  tab = open_tab("/")
-  tab.resize(390, 800)
-  expect not tab.overflows_horizontally(css("html"))
-  push = tab.bounding_box("Push")
-  expect tab.bounding_box(board).height > 550.0 and push.y + push.height <= 800.0
-  draw(tab, [start, gong_4].map(((x, y)) => (640 - y, x)))
-  expect tab.count(css(".domino[transform='translate(349 94)']")) == 1
-  expect tab.texts(css(".tag")) == ["Will ring on 2.95 · Early"]
 }
 
 test "no series of random steps breaks the page, or loses a tile" {

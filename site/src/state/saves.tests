@@ -1,8 +1,10 @@
+import codec
 import random
 import test_tabs { BrowserTab, css, open_blank_tab, open_tab }
 
-import ../player { best, counts, draw, play_to_end, saved_size }
-import ../runs { solution_link }
+import ../player { best, copy_link, counts, dominoes, draw, play_to_end, saved_size, start }
+import ../rules/puzzle
+import ../runs { link_to, solution_link }
 
 with test_tabs
 
@@ -209,4 +211,56 @@ test "as storage fills and empties under two tabs, each one's tiles are saved or
       if model.unsaved.is_empty() and not model.has_unsaved_journey { expect shown == 0 }
     }
   }
+}
+
+test "what's undone stays undone" {
+  tab = open_tab("/")
+  draw(tab, [start, (294, 291)])
+  tab.click("Undo")
+  tab.reload()
+  expect dominoes(tab) == 1
+}
+
+test "a bad address or a damaged save opens the first desert, bare" {
+  tab = open_blank_tab()
+  tab.store(:local, "deserts", each("nonsense", `[[1,{"tiles":"________"}]]`))
+  tab.visit("/?desert=0")
+  expect tab.is_visible("Desert 1") and dominoes(tab) == 1
+}
+
+// The second entry would stand on top of the first, and the third follows it. The fourth is a fork.
+test "a save with a tile that doesn't fit keeps its other lines, and says so" {
+  tiles = codec.base64_url([0, 0, 42, 24, 0, 1, 24, 24, 0, 2, 42, 24, 0, 0, 37, 37])
+  tab = open_blank_tab()
+  tab.store(:local, "deserts", `[[1,{"tiles":"` + tiles + `"}]]`)
+  is_next_door = each(false, true)
+  tab.visit(if is_next_door { "/?desert=2" } else { "/?desert=1" })
+  if is_next_door {
+    expect tab.count(css(".toast")) == 0
+    tab.click("Previous desert")
+  }
+
+  expect dominoes(tab) == 3 and tab.has_text(css(".toast"), "couldn't be set up again")
+}
+
+test "whichever tile of a save is damaged, it's as if that one had been picked up" {
+  set_time_limit(120s)
+  var rng = random.new(each(0..4)), layout = puzzle.generate(1).solution
+  var bytes = codec.from_base64_exact(notation.write(layout), codec.base64_url_safe)
+    else panic("a save is in base 64")
+  damaged = 1 + rng.below(layout.newest())
+  bytes[4 * (damaged - 1) + rng.below(4)] = 255
+  layout.lift(damaged)
+  tab = open_blank_tab()
+  tab.store(:local, "deserts", `[[1,{"tiles":"` + codec.base64_url(bytes) + `"}]]`)
+  tab.visit("/?desert=1")
+  expect dominoes(tab) == layout.tiles.size
+  expect copy_link(tab) == link_to(layout)
+}
+
+test "the sound stays off after a reload" {
+  tab = open_tab("/")
+  tab.click("Turn sound off")
+  tab.reload()
+  expect tab.is_visible("Turn sound on")
 }

@@ -3,7 +3,7 @@ import random
 import test_tabs { BrowserTab, css, open_tab, wait }
 
 import ../player {
-  best, board, copy_link, counts, dominoes, drag_and_hold, draw, open_over_own_tiles, play_to_end,
+  best, copy_link, counts, dominoes, drag_and_hold, draw, open_over_own_tiles, play_to_end,
   saved_size, stand_tiles, start, timings,
 }
 import ../runs { solution_link, three_tiles, two_tiles }
@@ -114,21 +114,6 @@ test "a copied link is to the borrowed run, with its changes" {
   tab = open_over_own_tiles(two_tiles, 11)
   tab.press("up")
   expect copy_link(tab) == "/?desert=1#AAApHgABKR4" and offered(tab) == buttons
-}
-
-test "the notice and Push are on the screen, and neither cover the desert nor move it" {
-  set_time_limit(120s)
-  (width, height) = each((1280, 800), (390, 800), (360, 760), (844, 390))
-  tab = open_over_own_tiles(two_tiles, 11)
-  tab.resize(width, height)
-  desert = tab.bounding_box(board)
-  for box in [tab.bounding_box(css(".borrowed")), tab.bounding_box("Push")] {
-    expect not box.overlaps(desert) and box.y + box.height <= F64(height)
-  }
-
-  expect tab.count(css(".toast")) == 0 and not tab.overflows_horizontally(css("html"))
-  tab.click("Back to my tiles")
-  expect tab.bounding_box(board) == desert
 }
 
 test "one key on a link's run doesn't erase the player's own" {

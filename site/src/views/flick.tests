@@ -205,18 +205,3 @@ test "the help explains Flick, and lists its key" {
   expect tab.has_text(css(".rules"), "Flick a line that a bend has stalled")
   expect tab.is_visible("Flick a stalled line")
 }
-
-test "Flick is by Push on any screen, moves nothing, and can be pressed twice without harm" {
-  set_time_limit(120s)
-  (width, height) = each((1280, 800), (360, 760), (844, 390))
-  tab = open_tab(one_bend)
-  if each(true, false) { tab.click("Keep this run") }
-  tab.resize(width, height)
-  before = tab.bounding_box(css(".pushes"))
-  play_to_end(tab)
-  flick = tab.bounding_box("Flick")
-  expect tab.bounding_box(css(".pushes")) == before and flick.y + flick.height <= F64(height)
-  expect not tab.overflows_horizontally(css(".push")) and not tab.overflows_horizontally("Flick")
-  tab.click("Flick")
-  expect not tab.bounding_box("Stop").overlaps(flick)
-}

@@ -1,9 +1,9 @@
-// What has to be on an upright screen, without scrolling.
+// What has to show without scrolling, on a phone above all.
 import random
-import test_tabs { BoundingBox, BrowserTab, css, open_blank_tab }
+import test_tabs { BoundingBox, BrowserTab, css, open_blank_tab, open_tab }
 
-import ../player { board, play_to_end }
-import ../runs { two_bends }
+import ../player { board, draw, gong_4, open_over_own_tiles, play_to_end, start }
+import ../runs { one_bend, two_bends, two_tiles }
 
 with test_tabs
 
@@ -85,4 +85,45 @@ test "on any upright screen, what's needed to play shows whole and apart, and th
   play_to_end(tab)
   expect tab.is_visible("Flick") and tab.is_visible(css(".toast"))
   expect look_over(tab, screens, least_button) == deserts
+}
+
+test "on a phone the desert is turned upright, and fits with the Push button" {
+  tab = open_tab("/")
+  tab.resize(390, 800)
+  expect not tab.overflows_horizontally(css("html"))
+  push = tab.bounding_box("Push")
+  expect tab.bounding_box(board).height > 550.0 and push.y + push.height <= 800.0
+  draw(tab, [start, gong_4].map(((x, y)) => (640 - y, x)))
+  expect tab.count(css(".domino[transform='translate(349 94)']")) == 1
+  expect tab.texts(css(".tag")) == ["Will ring on 2.95 · Early"]
+}
+
+test "the notice and Push are on the screen, and neither cover the desert nor move it" {
+  set_time_limit(120s)
+  (width, height) = each((1280, 800), (390, 800), (360, 760), (844, 390))
+  tab = open_over_own_tiles(two_tiles, 11)
+  tab.resize(width, height)
+  desert = tab.bounding_box(board)
+  for box in [tab.bounding_box(css(".borrowed")), tab.bounding_box("Push")] {
+    expect not box.overlaps(desert) and box.y + box.height <= F64(height)
+  }
+
+  expect tab.count(css(".toast")) == 0 and not tab.overflows_horizontally(css("html"))
+  tab.click("Back to my tiles")
+  expect tab.bounding_box(board) == desert
+}
+
+test "Flick is by Push on any screen, moves nothing, and can be pressed twice without harm" {
+  set_time_limit(120s)
+  (width, height) = each((1280, 800), (360, 760), (844, 390))
+  tab = open_tab(one_bend)
+  if each(true, false) { tab.click("Keep this run") }
+  tab.resize(width, height)
+  before = tab.bounding_box(css(".pushes"))
+  play_to_end(tab)
+  flick = tab.bounding_box("Flick")
+  expect tab.bounding_box(css(".pushes")) == before and flick.y + flick.height <= F64(height)
+  expect not tab.overflows_horizontally(css(".push")) and not tab.overflows_horizontally("Flick")
+  tab.click("Flick")
+  expect not tab.bounding_box("Stop").overlaps(flick)
 }

@@ -169,15 +169,3 @@ test "a finger pulls a line, a second is ignored, and an interrupted touch drops
   tab.click("Undo")
   expect counts(tab)[1] == if is_interrupted { 1 } else { 23 }
 }
-
-test "another tab's change ends a pull, which then can't save over it" {
-  (one, other) = (open_tab("/"), open_tab("/"))
-  other.press("4")
-  one.click("Reshape")
-  drag_and_hold(one, [(292, 259), (292, 359)])
-  expect counts(one)[1] > 23 and counts(other)[1] == 23
-  other.press("down")
-  move_through(one, [(292, 400)])
-  one.pointer_up()
-  expect counts(one) == [0, 22, 158] and counts(other) == [0, 22, 158] and has_pins_at(one, [])
-}

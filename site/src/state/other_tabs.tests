@@ -1,7 +1,11 @@
+// Two tabs that share one browser's save.
 import random
-import test_tabs { BrowserTab, css, open_tab }
+import test_tabs { open_tab }
 
-import ../player { dominoes, drag_and_hold, saved_size, stand_tiles }
+import ../player {
+  counts, dominoes, drag_and_hold, draw, has_pins_at, move_through, saved_size, stand_tiles, start,
+}
+import ../rules/puzzle
 
 with test_tabs
 
@@ -49,4 +53,26 @@ test "whichever tab a key is pressed in, the save loses no tile that the key did
       expect dominoes(tab) == saved_size(tab)
     }
   }
+}
+
+test "two tabs that play different deserts keep each other's tiles" {
+  (one, other) = (open_tab("/?desert=1"), open_tab("/?desert=2"))
+  first = puzzle.generate(2).desert.start
+  draw(one, [start, (294, 291)])
+  draw(other, [(first.x, first.y), (first.x + 60, first.y)])
+  one.reload()
+  other.reload()
+  expect dominoes(one) == 11 and dominoes(other) == 3
+}
+
+test "another tab's change ends a pull, which then can't save over it" {
+  (one, other) = (open_tab("/"), open_tab("/"))
+  other.press("4")
+  one.click("Reshape")
+  drag_and_hold(one, [(292, 259), (292, 359)])
+  expect counts(one)[1] > 23 and counts(other)[1] == 23
+  other.press("down")
+  move_through(one, [(292, 400)])
+  one.pointer_up()
+  expect counts(one) == [0, 22, 158] and counts(other) == [0, 22, 158] and has_pins_at(one, [])
 }
