@@ -52,10 +52,14 @@ pub fn saved_size(tab: BrowserTab, number: Int = 1) -> Int {
   1 + (all.get(number)?.tiles.size else 0) * 3 / 16
 }
 
+pub fn wait_for_end(tab: BrowserTab) {
+  expect becomes_true(20s, () => tab.is_visible("Push again"))
+}
+
 pub fn play_to_end(tab: BrowserTab) {
   tab.set_frame_rate(4)
   tab.click("Push")
-  expect becomes_true(20s, () => tab.is_visible("Push again"))
+  wait_for_end(tab)
 }
 
 // Draws the lines that the first desert was made around.
@@ -84,7 +88,10 @@ pub fn open_over_own_tiles(link: Str, own: Int) -> BrowserTab {
   tab
 }
 
-pub fn says(tab: BrowserTab, words: Str) -> Bool { tab.has_text(css(".coach"), words) }
+// All that the coach says.
+pub fn coaching(tab: BrowserTab) -> Text { tab.texts(css(".coach"))[0] }
+
+pub fn says(tab: BrowserTab, words: Str) -> Bool { coaching(tab).contains(words) }
 
 pub fn has_tile_at(tab: BrowserTab, x: Int, y: Int) -> Bool {
   tab.count(css(".domino[transform='translate({x} {y})']")) == 1

@@ -219,6 +219,21 @@ test "the keys work just after a step to another desert" {
   expect dominoes(tab) == 2
 }
 
+test "the circle goes round from either end, and Undo brings it back but takes no step for it" {
+  tab = open_tab("/")
+  draw(tab, [start, (294, 291)])
+  tab.press("]")
+  expect circled(tab) == [94, 291]
+  tab.press("[")
+  expect circled(tab) == [274, 291]
+  for key in ["[", "[", "down"] { tab.press(key) }
+  expect counts(tab) == [0, 8, 172] and circled(tab) == [220, 291]
+  tab.click("Undo")
+  expect counts(tab) == [0, 11, 169] and circled(tab) == [238, 291]
+  tab.click("Undo")
+  expect counts(tab) == [0, 1, 179] and tab.is_disabled("Undo")
+}
+
 test "the brackets move the circle when they're typed with Option, but not with Cmd" {
   tab = open_tab("/")
   draw(tab, [start, (294, 291)])
@@ -291,6 +306,18 @@ test "the up arrow stands a tile at each repeat" {
   tab = open_tab("/")
   hold(tab, "up", 5)
   expect counts(tab) == [0, 7, 173]
+}
+
+test "a held gong key leads each unfinished line there in turn, as a step of its own" {
+  tab = open_tab("/")
+  draw(tab, [start, (294, 291)])
+  draw(tab, [(166, 291), (250, 200), (400, 120)])
+  hold(tab, "6", 5)
+  expect counts(tab) == [0, 55, 125] and timings(tab)[..2] == ["4 2.93 Early", "6 5.11 Early"]
+  for expected in [[0, 43, 137], [0, 26, 154]] {
+    tab.click("Undo")
+    expect counts(tab) == expected
+  }
 }
 
 test "a held key does what one press does if it pushes or flicks, and otherwise what many do" {

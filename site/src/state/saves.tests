@@ -4,7 +4,7 @@ import test_tabs { BrowserTab, css, open_blank_tab, open_tab }
 
 import ../player { best, copy_link, counts, dominoes, draw, play_to_end, saved_size, start }
 import ../rules/puzzle
-import ../runs { link_to, solution_link }
+import ../runs { link_to, solution_link, two_bends }
 
 with test_tabs
 
@@ -116,6 +116,30 @@ test "a late save keeps what another tab saved while this one was frozen" {
   tab.store(:local, "deserts", theirs + "]", is_heard: false)
   tab.press("up")
   expect (tab.stored(:local, "deserts") else "").starts_with(theirs) and saved_size(tab, 2) == 2
+}
+
+test "Try again keeps what another tab saved while this one was frozen" {
+  tab = fail_to_save()
+  tab.set_storage_full(false)
+  theirs = `[[1,{"tiles":"AAApHg","stars":0}],[3,{"tiles":"","stars":2}]]`
+  tab.store(:local, "deserts", theirs, is_heard: false)
+  tab.click("Try again")
+  tab.reload()
+  expect counts(tab) == [0, 23, 157]
+  tab.visit("/?desert=3")
+  expect best(tab) == "2 of 3 stars"
+}
+
+test "Try again in a borrowed run saves the player's own tiles" {
+  tab = fail_to_save()
+  tab.visit(two_bends)
+  tab.press("up")
+  expect counts(tab) == [0, 16, 164] and notices(tab) == 1 and tab.is_visible(css(".borrowed"))
+  tab.set_storage_full(false)
+  tab.click("Try again")
+  expect notices(tab) == 0 and tab.is_visible(css(".borrowed"))
+  tab.reload()
+  expect counts(tab) == [0, 23, 157]
 }
 
 test "the sound and the last desert share the one notice, and are saved with the next change" {

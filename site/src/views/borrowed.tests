@@ -6,7 +6,7 @@ import ../player {
   best, copy_link, counts, dominoes, drag_and_hold, draw, open_over_own_tiles, play_to_end,
   saved_size, stand_tiles, start, timings,
 }
-import ../runs { solution_link, three_tiles, two_tiles }
+import ../runs { solution_link, three_tiles, two_bends, two_tiles }
 
 with test_tabs
 
@@ -223,6 +223,16 @@ test "a link's run stays when another tab saves, and Undo leads to what that tab
   expect dominoes(one) == 2 and saved_size(one) == 8
   one.click("Undo")
   expect dominoes(one) == 8 and one.is_disabled("Undo")
+}
+
+test "opening the link that's already borrowed leaves its run, and is no step of Undo" {
+  tab = open_over_own_tiles(two_bends, 2)
+  play_to_end(tab)
+  expect counts(tab) == [5, 10, 165]
+  tab.visit(two_bends)
+  expect counts(tab) == [5, 10, 165] and tab.is_visible("Flick")
+  tab.click("Undo")
+  expect counts(tab) == [0, 2, 178] and tab.count(css(".borrowed")) == 0
 }
 
 type Step = stand | pick_up | undo | redo | open_link | open_other_link | keep | give_back | reload

@@ -1,6 +1,8 @@
-import test_tabs { open_tab }
+import test_tabs { css, open_tab }
 
-import ../player { draw, gong_4, keep_solution, play_to_end, says, start }
+import ../player {
+  coaching, counts, draw, gong_4, keep_solution, play_to_end, says, start, wait_for_end,
+}
 
 with test_tabs
 
@@ -46,4 +48,36 @@ test "a review is of the worst gong" {
   near_miss = Timing { beat: 2, rings_at: 1100 }
   expect review([near_miss, Timing { beat: 3, rings_at: 1800 }]).starts_with("Gong 2 rang early")
   expect review([near_miss, Timing { beat: 3, rings_at: 2400 }]).starts_with("Gong 3 rang late")
+}
+
+test "the advice follows the tool and the run, and another desert starts afresh" {
+  set_time_limit(120s)
+  for_pick_up = "Press a tile to put it back in the box, with all those after it."
+  tab = open_tab("/")
+  tab.click("Show me a way")
+  expect coaching(tab)
+    == "The mirage shows one way to ring every gong in time. Trace it, or find your own."
+  tab.press("up")
+  tab.click("Pick up")
+  expect coaching(tab) == for_pick_up
+  tab.click("Reshape")
+  expect coaching(tab)
+    == "Drag a tile to pull its line, or choose Draw to lead one to a silent gong."
+  tab.press("4")
+  expect coaching(tab)
+    == "Drag a tile to pull its line like a string, until the forecast meets the beat."
+  tab.click("Pick up")
+  tab.set_frame_rate(4)
+  tab.click("Push")
+  expect coaching(tab) == "There it goes. Count along with the drum."
+  wait_for_end(tab)
+  expect counts(tab) == [23, 0, 157] and coaching(tab) == for_pick_up
+  expect tab.count(css(".mirage")) == 1
+  for button in ["Next desert", "Previous desert"] {
+    tab.click(button)
+    expect tab.attribute("Draw", "aria-pressed") == "true"
+    expect tab.count(css(".mirage")) == 0 and tab.is_disabled("Undo")
+  }
+
+  expect counts(tab) == [0, 23, 157]
 }

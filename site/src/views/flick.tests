@@ -1,18 +1,18 @@
 // Flicking, in the first desert.
-import test_tabs { BrowserTab, becomes_true, css, open_tab, wait }
+import test_tabs { BrowserTab, css, open_tab, wait }
 
 import ../rules/layout { Layout }
 import ../rules/notation
 import ../rules/puzzle
 import ../rules/samples { at }
-import ../player { best, copy_link, counts, draw, keep_solution, play_to_end, says, timings }
+import ../player {
+  best, copy_link, counts, draw, keep_solution, play_to_end, says, timings, wait_for_end,
+}
 import ../runs { bent_solution, link_to, one_bend, spurred_solution, three_stalls, two_bends }
 
 with test_tabs
 
 const slider = "Moment of the run"
-
-fn wait_for_end(tab: BrowserTab) { expect becomes_true(20s, () => tab.is_visible("Push again")) }
 
 fn flick_to_end(tab: BrowserTab) {
   tab.click("Flick")

@@ -1,6 +1,8 @@
 import test_tabs { css, open_tab, role, wait }
 
-import ../player { best, counts, draw, draw_solution, gong_4, play_to_end, start, timings }
+import ../player {
+  best, coaching, counts, draw, draw_solution, gong_4, keep_solution, play_to_end, start, timings,
+}
 
 with test_tabs
 
@@ -62,4 +64,28 @@ test "the timeline winds a run back and forth" {
   tab.type("Moment of the run", "0")
   wait(1s)
   expect counts(tab) == [1, 22, 157] and tab.count(css(".rung")) == 0
+}
+
+test "a run that's all on the beat earns two stars, and leads on to the next desert" {
+  set_time_limit(120s)
+  tab = keep_solution(tool: "Reshape")
+  draw(tab, [(781, 546), (781, 566)])
+  play_to_end(tab)
+  expect counts(tab) == [119, 0, 61] and timings(tab)[2] == "9 9.24 On beat"
+  expect tab.name_of(css(".outcome .stars")) == "2 of 3 stars"
+    and tab.is_visible("All on the beat!")
+  expect coaching(tab)
+    == "Gong 9 rang late. Reshape its line to make it shorter, or keep it to level sand."
+  tab.click("On to desert 2")
+  expect tab.is_visible("Desert 2") and counts(tab) == [0, 1, 124]
+}
+
+test "a run with a late gong earns one star, and doesn't lead on" {
+  set_time_limit(120s)
+  tab = keep_solution(tool: "Reshape")
+  draw(tab, [(781, 546), (781, 576)])
+  play_to_end(tab)
+  expect counts(tab) == [120, 0, 60] and timings(tab)[2] == "9 9.41 Late"
+  expect tab.name_of(css(".outcome .stars")) == "1 of 3 stars" and tab.is_visible("They all rang")
+  expect not tab.is_visible("On to desert 2")
 }
