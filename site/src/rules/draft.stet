@@ -2,9 +2,13 @@
 // a link is still known as one however the player returns to it.
 import ./layout { Layout }
 
+// What a move leaves on the sand: the tiles, and the one that's circled.
+pub data Shape { layout: Layout, tip: Int }
+
 pub type Draft {
-  pub layout: Layout,
-  // The tile that was last laid or chosen, which a press on bare sand goes on from.
+  pub readonly layout: Layout,
+  // The circled tile, which was last laid or chosen. The keys act on it, and so may a press on bare
+  // sand, as `stroke.origin` says.
   pub tip: Int,
   // While `layout` is a run from a link, these are the player's own tiles.
   set_aside: Layout? = none,
@@ -31,9 +35,10 @@ pub fn Draft.own_layout(self) -> Layout {
   @set_aside else @layout
 }
 
-// Whether keeping this run would replace tiles that the player has set up.
-pub fn Draft.would_replace_own(self) -> Bool {
-  @set_aside is some(own) and own.tiles.size > 1 and own != @layout
+// Whether keeping this run, with its tiles as `shown`, would replace tiles that the player has set
+// up.
+pub fn Draft.would_replace_own(self, shown: Layout) -> Bool {
+  @set_aside is some(own) and own.tiles.size > 1 and own != shown
 }
 
 pub fn Draft.receive(edit self, shared: Layout) {
@@ -57,14 +62,29 @@ pub fn Draft.give_back(edit self) {
   if @set_aside is some(own) { self = Draft(own) }
 }
 
-// Returns whether the tiles differ from `before`. Such a change keeps a borrowed run for a player
-// who has only the first tile, and so nothing to lose.
-pub fn Draft.finish_change(edit self, before: Layout) -> Bool {
+// If the tiles differ, this keeps a borrowed run for a player who has only the first tile, and so
+// nothing to lose.
+pub fn Draft.rearrange(edit self, shape: Shape) {
   spec has_nothing_to_lose = (old @own_layout()).tiles.size == 1
-  claim result == (@layout != before) and identical(@layout, old @layout)
-  claim if result and has_nothing_to_lose { not @is_borrowed() } else { identical(self, old self) }
+  claim identical(@layout, shape.layout) and @tip == shape.tip
+  claim if @layout != old @layout and has_nothing_to_lose {
+    not @is_borrowed()
+  } else {
+    identical(@set_aside, old @set_aside)
+  }
 
-  if @layout == before { return false }
-  if @set_aside is some(own) and own.tiles.size == 1 { @set_aside = none }
-  true
+  if @set_aside is some(own) and own.tiles.size == 1 and shape.layout != @layout {
+    @set_aside = none
+  }
+
+  @layout = shape.layout
+  @tip = shape.tip
+}
+
+// Whether getting here from `before` is a step of Undo.
+pub fn Draft.is_step_from(self, before: Draft) -> Bool {
+  // Every change is one, except a move of the circle alone.
+  claim result == (self != Draft { ..before, tip: @tip })
+
+  @layout != before.layout or @set_aside != before.set_aside
 }

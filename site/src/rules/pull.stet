@@ -1,5 +1,6 @@
 // Pulls a stretch like a string, so that it passes through the pointer.
 import ./curve { Curve, Pose }
+import ./draft { Shape }
 import ./layout { Layout, clearance }
 import ./pace { is_sharp, spacing }
 import ./passage { Passage }
@@ -46,9 +47,6 @@ const fresh_styles: List<Style> = [
 // Each shape is made from `before`, so it doesn't depend on the way that the pointer came.
 pub type Pull { pub readonly before: Layout, held: Int, stretch: Stretch, passage: Passage }
 
-// `tip` is the stretch's tile that's nearest the pointer.
-pub data Shape { layout: Layout, tip: Int }
-
 pub fn Pull.new(before: Layout, held: Int) -> Pull {
   if fixture_at(before, held) is some(fixture) { fail Snag.fixed(fixture) }
   pulled = Stretch.around(before, held)
@@ -59,6 +57,7 @@ pub fn Pull.pins(self) -> List<Spot> { [@spot_of(@stretch.from), @spot_of(@stret
 
 pub fn Pull.at_rest(self) -> Shape { Shape { layout: @before, tip: @held } }
 
+// The tip is the stretch's tile that's nearest the pointer.
 pub fn Pull.shape_through(self, pointer: Spot) -> Shape {
   if not @before.desert.has_sand_at(pointer) { fail Snag.no_room }
   plans = @plans(pointer)

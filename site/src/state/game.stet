@@ -2,11 +2,11 @@
 import extra/undo
 import widgets/toasts
 
-import ../rules/draft { Draft }
+import ../rules/draft { Draft, Shape }
 import ../rules/flick
 import ../rules/layout { Layout }
 import ../rules/notation
-import ../rules/pull { Pull, Shape, Snag }
+import ../rules/pull { Pull, Snag }
 import ../rules/puzzle { DesertNumber, generate }
 import ../rules/spot { Spot }
 import ../rules/score
@@ -21,13 +21,15 @@ const tremor = 3
 pub type Tool = draw | lift | reshape
 
 type Grip = drawing(Stroke) | pulling(pull: Pull, pressed: Spot)
-data Drag { grip: Grip, before: Draft }
 
 pub var number: DesertNumber = address.number
 pub var puzzle = generate(@number)
 var draft = Draft(saves.layout_in(@number, @puzzle.desert))
 var history = undo.History<Draft>.new(max_steps: 200)
-var drag: Drag? = none
+var drag: Grip? = none
+
+// What a drag would leave if it ended now. It's shown in place of the draft's own tiles.
+var preview: Shape? = none
 pub var tool = Tool.draw
 pub var shows_mirage = false
 
@@ -37,8 +39,8 @@ pub var snag: Snag? = none
 // A key's pull is over at once, so its pins and forecasts stay for as long as a snag does.
 var key_pull: Pull? = none
 
-pub live layout = @draft.layout
-pub live tip = @draft.tip
+pub live layout = @preview?.layout else @draft.layout
+pub live tip = @preview?.tip else @draft.tip
 pub live desert = @puzzle.desert
 pub live run = flick.play(@layout.tiles, playback.flicks)
 pub live timings = score.timings(@layout, @run)
@@ -48,9 +50,9 @@ pub live is_over = playback.now >= @duration
 pub live can_flick = @is_over and flick.next_stalled(@layout.tiles, @run) is not none
 pub live is_bare = @layout.tiles.size == 1
 pub live is_borrowed = @draft.is_borrowed()
-pub live would_replace_own = @draft.would_replace_own()
+pub live would_replace_own = @draft.would_replace_own(@layout)
 pub live is_dragging = @drag is not none
-pub live shown_pull = if @drag?.grip is some(:pulling(held, _)) { some(held) } else { @key_pull }
+pub live shown_pull = if @drag is some(:pulling(held, _)) { some(held) } else { @key_pull }
 pub live can_undo = @history.can_undo()
 pub live can_redo = @history.can_redo()
 
@@ -94,25 +96,18 @@ fn receive(tiles: Str) {
 
   if @draft.is_borrowed() and shared == @layout { return }
   prepare_to_edit()
-  borrow(shared)
-}
-
-fn borrow(shared: Layout) {
-  @history.record(@draft)
-  @draft.receive(shared)
+  change(it => it.receive(shared))
 }
 
 // Standing the tiles up first means that a push from while they were borrowed earns no stars.
 pub fn keep_run() {
   prepare_to_edit()
-  before = copy @draft
-  @history.change(edit @draft, it => it.keep())
-  save_step(before)
+  change(it => it.keep())
 }
 
 pub fn give_run_back() {
   prepare_to_edit()
-  @history.change(edit @draft, it => it.give_back())
+  change(it => it.give_back())
 }
 
 // Once another tab has changed this desert, the tiles here are out of date, and so is every step of
@@ -121,13 +116,12 @@ task follow_other_tabs {
   restart on saves.outside_changes
 
   saved = saves.newest_in(@number, @desert) else return
-  settled = copy (@drag?.before else @draft)
-  if saved == settled.own_layout() { return }
-  @drag = none
+  if saved == @draft.own_layout() { return }
+  cancel_drag()
   prepare_to_edit()
   @history.clear()
-  @draft = Draft(saved)
-  if settled.is_borrowed() { borrow(settled.layout) }
+  stale = replace(edit @draft, Draft(saved))
+  if stale.is_borrowed() { change(it => it.receive(stale.layout)) }
 }
 
 task award_stars {
@@ -173,42 +167,39 @@ pub fn press(spot: Spot) {
 }
 
 fn begin_drag(from: Int, spot: Spot) {
-  @drag = Drag { grip: :drawing(Stroke { tip: from }), before: @draft }
+  @drag = :drawing(Stroke { tip: from })
   drag_to(spot)
 }
 
 fn begin_pull(index: Int, pressed: Spot) {
-  before = copy @draft
-  @draft.tip = index
   held = Pull(@layout, index) catch reason {
+    @draft.tip = index
     @snag = reason
     return
   }
 
-  @drag = Drag { grip: :pulling(held, pressed), before }
+  @preview = held.at_rest()
+  @drag = :pulling(held, pressed)
 }
 
 pub fn drag_to(spot: Spot) {
-  if edit @drag is some(held) {
-    match edit held.grip {
-      :drawing(stroke) => {
-        stroke.follow(edit @draft.layout, spot)
-        @draft.tip = stroke.tip
-      }
-      :pulling(pulled, pressed) => {
-        is_still = spot.is_within(tremor, pressed)
-        show(if is_still { pulled.at_rest() } else { pulled.shape_through(spot) }) catch reason {
-          @snag = reason
-        }
+  match edit @drag {
+    some(:drawing(stroke)) => {
+      var drawn = copy @layout
+      stroke.follow(edit drawn, spot)
+      @preview = Shape { layout: drawn, tip: stroke.tip }
+    }
+    some(:pulling(pulled, pressed)) => {
+      is_still = spot.is_within(tremor, pressed)
+      {
+        @preview = if is_still { pulled.at_rest() } else { pulled.shape_through(spot) }
+        @snag = none
+      } catch reason {
+        @snag = reason
       }
     }
+    none => {}
   }
-}
-
-fn show(shape: Shape) {
-  @snag = none
-  @draft.layout = shape.layout
-  @draft.tip = shape.tip
 }
 
 fn forget_pull() {
@@ -217,15 +208,15 @@ fn forget_pull() {
 }
 
 pub fn finish_drag() {
-  held = @drag.take() else return
-  forget_pull()
-  record_change(held.before)
+  shape = @preview.take() else return
+  cancel_drag()
+  rearrange(shape)
 }
 
 pub fn cancel_drag() {
   forget_pull()
-  held = @drag.take() else return
-  @draft = held.before
+  @drag = none
+  @preview = none
 }
 
 fn prepare_to_edit() {
@@ -237,11 +228,10 @@ fn prepare_to_edit() {
 // Stands one more tile, turned this far from the one at the tip.
 pub fn steer(degrees: Int) {
   prepare_to_edit()
-  before = copy @draft
-  heading = @layout.tiles[@tip].heading + degrees
-  var stroke = Stroke { tip: @tip }
-  if stroke.step(edit @draft.layout, heading) { @draft.tip = stroke.tip }
-  record_change(before)
+  var drawn = copy @layout, stroke = Stroke { tip: @tip }
+  if stroke.step(edit drawn, @layout.tiles[@tip].heading + degrees) {
+    rearrange(Shape { layout: drawn, tip: stroke.tip })
+  }
 }
 
 // Lays tiles as a drag straight to `spot` would.
@@ -254,17 +244,15 @@ pub fn lead_to(spot: Spot) {
 // Pulls the tile at the tip this far to the line's right, or to its left if that's negative.
 pub fn pull_aside(distance: Int) {
   prepare_to_edit()
-  before = copy @draft
-  circled = before.layout.tiles[@tip]
+  circled = @layout.tiles[@tip]
+  aside = circled.spot.moved(circled.heading + 90, distance)
   {
     held = Pull(@layout, @tip)
-    show(held.shape_through(circled.spot.moved(circled.heading + 90, distance)))
+    rearrange(held.shape_through(aside))
     @key_pull = held
   } catch reason {
     @snag = reason
   }
-
-  record_change(before)
 }
 
 pub fn move_tip(steps: Int) {
@@ -274,35 +262,39 @@ pub fn move_tip(steps: Int) {
 
 pub fn lift(index: Int) {
   prepare_to_edit()
-  before = copy @draft
-  @draft.tip = @layout.tiles[index].pusher else 0
-  @draft.layout.lift(index)
+  var rest = copy @layout
+  rest.lift(index)
+  rearrange(Shape { layout: rest, tip: @layout.tiles[index].pusher else 0 })
   if @is_bare { @tool = :draw }
-  record_change(before)
 }
 
 pub fn clear() { lift(0) }
 
-fn record_change(before: Draft) {
-  if not @draft.finish_change(before.layout) { return }
-  @history.record(before)
-  save_step(before)
-}
-
 pub fn go_back() {
   prepare_to_edit()
-  before = copy @draft
-  if @history.undo(edit @draft) { save_step(before) }
+  change_and_save(it => @history.undo(edit it))
 }
 
 pub fn go_forward() {
   prepare_to_edit()
-  before = copy @draft
-  if @history.redo(edit @draft) { save_step(before) }
+  change_and_save(it => @history.redo(edit it))
 }
 
-// A step that leaves the player's own tiles alone, as most in a borrowed run do, mustn't replace
-// another tab's save.
-fn save_step(before: Draft) {
+fn rearrange(shape: Shape) { change(it => it.rearrange(shape)) }
+
+// This is the one place where a step of Undo is recorded.
+fn change(make_change: fn(edit Draft)) {
+  change_and_save(it => {
+    make_change(edit it)
+    if it.is_step_from(@draft) { @history.record(@draft) }
+  })
+}
+
+// A change that leaves the player's own tiles alone, as most in a borrowed run do, isn't saved,
+// since it mustn't replace another tab's save.
+fn change_and_save(make_change: fn(edit Draft)) {
+  var next = copy @draft
+  make_change(edit next)
+  before = replace(edit @draft, next)
   if @draft.own_layout() != before.own_layout() { saves.keep_layout(@number, @draft) }
 }
