@@ -3,6 +3,7 @@ import widgets/shortcuts { Command }
 
 import ../rules/spot { Spot }
 import ./game
+import ./hand
 
 // How far one press turns a line, in degrees.
 const steering = 15
@@ -84,6 +85,6 @@ pub fn press(event: KeyEvent) {
     :flick => game.flick_stalled()
     :undo => game.go_back()
     :redo => game.go_forward()
-    :cancel => game.cancel_drag()
+    :cancel => hand.cancel()
   }
 }

@@ -1,6 +1,7 @@
 // The desert, and all that stands on it.
 import ../state/camera
 import ../state/game
+import ../state/hand
 import ../state/playback
 import ./domino { Dominoes }
 import ./gong { HangingGong }
@@ -12,7 +13,7 @@ pub view Board() {
   var pointer_id = 0
 
   fn press(event: PointerEvent) {
-    if event.button != 0 or game.is_dragging { return }
+    if event.button != 0 or hand.is_dragging { return }
     @pointer_id = event.id
     game.press(camera.spot_under(event))
   }
@@ -25,9 +26,9 @@ pub view Board() {
       role="application"
       aria-label="The desert"
       on.pointerdown={press(event)}
-      on.pointermove={if event.id == @pointer_id { game.drag_to(camera.spot_under(event)) }}
-      on.pointerup={if event.id == @pointer_id { game.finish_drag() }}
-      on.pointercancel={if event.id == @pointer_id { game.cancel_drag() }}
+      on.pointermove={if event.id == @pointer_id { hand.drag_to(camera.spot_under(event)) }}
+      on.pointerup={if event.id == @pointer_id { hand.finish_drag() }}
+      on.pointercancel={if event.id == @pointer_id { hand.cancel() }}
     >
       <g transform={camera.ground}><GroundMarks/></g>
       if not game.is_bare and not playback.is_pushed { <Outlook/> }

@@ -5,6 +5,7 @@ import ../rules/pull { Snag }
 import ../rules/score { Timing }
 import ../rules/tile { indexes, is_after_sharp_bend }
 import ../state/game
+import ../state/hand
 import ../state/playback
 
 pub view Coach() {
@@ -21,7 +22,7 @@ table explanation(snag: Snag) -> Str {
 }
 
 fn advice() -> Text {
-  if game.snag is some(snag) { return explanation(snag) }
+  if hand.snag is some(snag) { return explanation(snag) }
   if game.is_bare and game.shows_mirage {
     return "The mirage shows one way to ring every gong in time. Trace it, or find your own."
   }

@@ -7,6 +7,7 @@ import ../rules/tile { Tile, is_after_sharp_bend }
 import ../rules/wave
 import ../state/camera
 import ../state/game
+import ../state/hand
 import ../state/playback
 import ./tag { Remark, Remarks, Tag }
 
@@ -28,7 +29,7 @@ pub view GroundMarks() {
       />
     }
   }
-  for i, pin in game.shown_pull?.pins() else [] key i {
+  for i, pin in hand.shown_pull?.pins() else [] key i {
     <circle class="pin" cx={pin.x} cy={pin.y} r="14"/>
   }
   if not playback.is_pushed { <circle class="tip" cx={@tip.x} cy={@tip.y} r="15"/> }
@@ -59,14 +60,14 @@ pub view Guides() {
   if game.is_bare {
     <Tag spot={game.desert.start} below={42} text="Drag from here"/>
   }
-  if game.is_dragging and game.shown_pull is none {
+  if hand.is_dragging and hand.shown_pull is none {
     <Tag spot={@tiles[game.tip].spot} below={-44} text="{game.layout.boxed} left"/>
   }
 }
 
 // These go under the tiles too, so that a label hides none even where there's no clear sand for it.
 pub view Outlook() {
-  live unpulled = game.shown_pull.map(it => score.timings(it.before, wave.topple(it.before.tiles)))
+  live unpulled = hand.shown_pull.map(it => score.timings(it.before, wave.topple(it.before.tiles)))
   live forecasts = match @unpulled {
     some(before) => survey.changes(game.layout, before, game.timings)
     none => survey.forecasts(game.layout, game.tip)
@@ -82,8 +83,8 @@ pub view Outlook() {
 
 fn remarks_on_pull() -> List<Remark> {
   spot = game.layout.tiles[game.tip].spot
-  if game.snag is some(snag) { return [Remark { spot, text: in_brief(snag) }] }
-  if not game.is_dragging or game.shown_pull is none { return [] }
+  if hand.snag is some(snag) { return [Remark { spot, text: in_brief(snag) }] }
+  if not hand.is_dragging or hand.shown_pull is none { return [] }
   [Remark { spot, text: "{game.layout.boxed} left" }]
 }
 
