@@ -2,6 +2,7 @@ import widgets/toasts
 import widgets/tooltips
 
 import ./state/keys
+import ./state/outside  // It has only tasks, which start with the page.
 import ./views/board { Board }
 import ./views/borrowed { BorrowedNotice }
 import ./views/coach { Coach }

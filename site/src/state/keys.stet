@@ -4,6 +4,7 @@ import widgets/shortcuts { Command }
 import ../rules/spot { Spot }
 import ./game
 import ./hand
+import ./moves
 
 // How far one press turns a line, in degrees.
 const steering = 15
@@ -70,21 +71,21 @@ pub fn press(event: KeyEvent) {
   // One press is one push, stop or flick, however long it's held.
   if event.repeat and move is :push | :flick { return }
   match move {
-    :ahead => game.steer(0)
-    :left => game.steer(-steering)
-    :right => game.steer(steering)
-    :tight_left => game.steer(-tight_steering)
-    :tight_right => game.steer(tight_steering)
-    :lead_to(gong) => game.lead_to(gong)
-    :back => game.lift(game.tip)
-    :previous_tile => game.move_tip(-1)
-    :next_tile => game.move_tip(1)
-    :pull_left => game.pull_aside(-pull_distance)
-    :pull_right => game.pull_aside(pull_distance)
-    :push => game.push_or_stop()
-    :flick => game.flick_stalled()
-    :undo => game.go_back()
-    :redo => game.go_forward()
+    :ahead => moves.steer(0)
+    :left => moves.steer(-steering)
+    :right => moves.steer(steering)
+    :tight_left => moves.steer(-tight_steering)
+    :tight_right => moves.steer(tight_steering)
+    :lead_to(gong) => moves.lead_to(gong)
+    :back => moves.lift(game.tip)
+    :previous_tile => moves.move_tip(-1)
+    :next_tile => moves.move_tip(1)
+    :pull_left => moves.pull_aside(-pull_distance)
+    :pull_right => moves.pull_aside(pull_distance)
+    :push => moves.push_or_stop()
+    :flick => moves.flick_stalled()
+    :undo => moves.go_back()
+    :redo => moves.go_forward()
     :cancel => hand.cancel()
   }
 }

@@ -3,7 +3,7 @@ import browser
 
 import ../sound/cues { Cue, cues_for }
 import ../sound/instruments
-import ./game
+import ./outcome
 import ./playback
 import ./saves
 
@@ -20,7 +20,7 @@ pub fn toggle() { saves.keep_sound(not @is_on) }
 task accompany {
   run while playback.is_playing
 
-  for cue in cues_for(game.run, game.timings) {
+  for cue in cues_for(outcome.run, outcome.timings) {
     while playback.now < cue.time { _ = await Window.next_frame() }
     if @is_on { play(cue) }
   }

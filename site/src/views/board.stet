@@ -2,6 +2,8 @@
 import ../state/camera
 import ../state/game
 import ../state/hand
+import ../state/moves
+import ../state/outcome
 import ../state/playback
 import ./domino { Dominoes }
 import ./gong { HangingGong }
@@ -15,7 +17,7 @@ pub view Board() {
   fn press(event: PointerEvent) {
     if event.button != 0 or hand.is_dragging { return }
     @pointer_id = event.id
-    game.press(camera.spot_under(event))
+    moves.press(camera.spot_under(event))
   }
 
   <div class="board">
@@ -34,7 +36,7 @@ pub view Board() {
       if not game.is_bare and not playback.is_pushed { <Outlook/> }
       <Dominoes/>
       for i, gong in game.desert.gongs key gong.beat {
-        <HangingGong gong={gong} timing={game.timings[i]}/>
+        <HangingGong gong={gong} timing={outcome.timings[i]}/>
       }
       <Guides/>
     </svg>

@@ -1,5 +1,6 @@
 // Says that the run on the sand is from a link, and lets the player keep it or give it back.
 import ../state/game
+import ../state/moves
 
 pub view BorrowedNotice() {
   if game.is_borrowed {
@@ -12,8 +13,8 @@ pub view BorrowedNotice() {
           " Keep it to earn stars."
         }
       </p>
-      <button on.click={game.keep_run()}>"Keep this run"</button>
-      <button on.click={game.give_run_back()}>"Back to my tiles"</button>
+      <button on.click={moves.keep_run()}>"Keep this run"</button>
+      <button on.click={moves.give_run_back()}>"Back to my tiles"</button>
     </section>
   }
 }

@@ -6,7 +6,9 @@ import ../rules/score { Timing }
 import ../rules/tile { indexes, is_after_sharp_bend }
 import ../state/game
 import ../state/hand
+import ../state/outcome
 import ../state/playback
+import ../state/toolbox
 
 pub view Coach() {
   <p class="coach" role="status"><Icon name={icons.compass}/><span>{advice()}</span></p>
@@ -23,7 +25,7 @@ table explanation(snag: Snag) -> Str {
 
 fn advice() -> Text {
   if hand.snag is some(snag) { return explanation(snag) }
-  if game.is_bare and game.shows_mirage {
+  if game.is_bare and toolbox.shows_mirage {
     return "The mirage shows one way to ring every gong in time. Trace it, or find your own."
   }
 
@@ -32,32 +34,32 @@ fn advice() -> Text {
   }
 
   if playback.is_playing { return "There it goes. Count along with the drum." }
-  if game.can_flick { return offer_of_flick() }
-  if game.is_over and game.stars > 0 { return review(game.timings) }
-  if game.is_over and game.timings.any(timing => timing.is_flicked) {
+  if outcome.can_flick { return offer_of_flick() }
+  if outcome.is_over and outcome.stars > 0 { return review(outcome.timings) }
+  if outcome.is_over and outcome.timings.any(timing => timing.is_flicked) {
     return "A flicked gong still counts as silent. Smooth the sharp bend with Reshape."
   }
 
-  if game.tool == :lift {
+  if toolbox.tool == :lift {
     return "Press a tile to put it back in the box, with all those after it."
   }
 
-  if game.stars == 3 { return "Every gong has a line. Give it a push!" }
-  if game.stars == 0 { return way_to_silent_gong() }
-  if game.tool == :reshape { return how_to_reshape }
+  if outcome.stars == 3 { return "Every gong has a line. Give it a push!" }
+  if outcome.stars == 0 { return way_to_silent_gong() }
+  if toolbox.tool == :reshape { return how_to_reshape }
   "Every gong has a line. Give it a push, or Reshape any that will miss its beat."
 }
 
 fn offer_of_flick() -> Text {
-  if game.stars == 0 {
+  if outcome.stars == 0 {
     return "That bend is too sharp. Flick the next tile to see the rest fall, or smooth it with Reshape."
   }
 
-  if game.stars == 3 {
+  if outcome.stars == 3 {
     return "Beautifully done. Flick the stalled line to see it fall, or Reshape its bend."
   }
 
-  "{miss(worst_of(game.timings))} Reshape its line, or Flick the stalled one to see it fall."
+  "{miss(worst_of(outcome.timings))} Reshape its line, or Flick the stalled one to see it fall."
 }
 
 const how_to_reshape =
@@ -65,16 +67,16 @@ const how_to_reshape =
 
 fn way_to_silent_gong() -> Str {
   tiles = game.layout.tiles
-  will_miss = game.timings.any(timing => timing.verdict() is :early | :late | :on_beat)
+  will_miss = outcome.timings.any(timing => timing.verdict() is :early | :late | :on_beat)
   if indexes(tiles).any(index => is_after_sharp_bend(tiles, index)) {
     "The bend at the warning sign is too sharp. Pull a tile there with Reshape to smooth it."
-  } else if game.run.fates.any(fate => fate is :blocked(_)) {
+  } else if outcome.run.fates.any(fate => fate is :blocked(_)) {
     "Only the first wave gets through a crossing. The other stops at the red cross."
-  } else if game.tool == :reshape and will_miss {
+  } else if toolbox.tool == :reshape and will_miss {
     how_to_reshape
   } else if game.layout.boxed == 0 {
     "The box is empty. Fork later, so that your lines share more of their tiles."
-  } else if game.tool == :reshape {
+  } else if toolbox.tool == :reshape {
     "Drag a tile to pull its line, or choose Draw to lead one to a silent gong."
   } else if game.layout.is_loose_end(game.tip) {
     "Wander until a gong's forecast meets its beat. Then let go, and press that gong."

@@ -3,6 +3,7 @@ import ../rules/tally { has_fallen }
 import ../rules/tile { Tile, indexes }
 import ../state/camera
 import ../state/game
+import ../state/outcome
 import ../state/playback
 
 // Lines take these colors in order of age.
@@ -25,8 +26,8 @@ fn pips(number: Int, top: F64) -> Text {
 
 pub view Dominoes() {
   live tiles = game.layout.tiles
-  live are_down = game.run.fates.map(fate => has_fallen(fate, playback.now))
-  live tilts = game.run.fates.map(fate => if fate is :falls(time) {
+  live are_down = outcome.run.fates.map(fate => has_fallen(fate, playback.now))
+  live tilts = outcome.run.fates.map(fate => if fate is :falls(time) {
     tilt_after(playback.now - time)
   } else {
     0.0

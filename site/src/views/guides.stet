@@ -8,14 +8,16 @@ import ../rules/wave
 import ../state/camera
 import ../state/game
 import ../state/hand
+import ../state/outcome
 import ../state/playback
+import ../state/toolbox
 import ./tag { Remark, Remarks, Tag }
 
 // These go under the tiles.
 pub view GroundMarks() {
   live tip = game.layout.tiles[game.tip].spot
 
-  if game.shows_mirage {
+  if toolbox.shows_mirage {
     <path class="mirage" d={trail(game.puzzle.solution.tiles)}/>
   }
   for i, tile in game.layout.tiles key i {
@@ -38,7 +40,7 @@ pub view GroundMarks() {
 pub view Guides() {
   live tiles = game.layout.tiles
 
-  for mark in survey.beat_marks(@tiles, game.run) {
+  for mark in survey.beat_marks(@tiles, outcome.run) {
     <g class="beat-mark" transform={camera.standing_at(beside(@tiles[mark.tile]))}>
       <circle r="9"/>
       <text y="4.5">"{mark.beat}"</text>
@@ -50,7 +52,7 @@ pub view Guides() {
         <path d="M 0 -13 L 13 10 H -13 Z"/>
         <text y="7.5">"!"</text>
       </g>
-    } else if game.run.fates[i] is :blocked(_) {
+    } else if outcome.run.fates[i] is :blocked(_) {
       <g class="warning-sign blocked" transform={camera.standing_at(tile.spot)}>
         <circle r="9"/>
         <path d="M -4 -4 L 4 4 M 4 -4 L -4 4"/>
@@ -69,7 +71,7 @@ pub view Guides() {
 pub view Outlook() {
   live unpulled = hand.shown_pull.map(it => score.timings(it.before, wave.topple(it.before.tiles)))
   live forecasts = match @unpulled {
-    some(before) => survey.changes(game.layout, before, game.timings)
+    some(before) => survey.changes(game.layout, before, outcome.timings)
     none => survey.forecasts(game.layout, game.tip)
   }
 

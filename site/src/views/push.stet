@@ -1,14 +1,15 @@
 import icons { Icon }
 
-import ../state/game
+import ../state/moves
+import ../state/outcome
 import ../state/playback
 
 pub view PushButtons() {
   // Flick's place stays empty while it plays out, so that a second press there doesn't hit Stop.
-  live is_paired = game.can_flick or (playback.is_playing and playback.flicks > 0)
+  live is_paired = outcome.can_flick or (playback.is_playing and playback.flicks > 0)
 
   <div class="pushes" class.paired={@is_paired}>
-    <button class="primary push" on.click={game.push_or_stop()}>
+    <button class="primary push" on.click={moves.push_or_stop()}>
       if playback.is_playing {
         <Icon name={icons.square}/>"Stop"
       } else {
@@ -16,8 +17,10 @@ pub view PushButtons() {
         if playback.is_pushed { "Push again" } else { "Push" }
       }
     </button>
-    if game.can_flick {
-      <button class="flick" on.click={game.flick_stalled()}><Icon name={icons.zap}/>"Flick"</button>
+    if outcome.can_flick {
+      <button class="flick" on.click={moves.flick_stalled()}>
+        <Icon name={icons.zap}/>"Flick"
+      </button>
     }
   </div>
 }

@@ -7,6 +7,7 @@ import ../rules/puzzle { DesertNumber }
 import ../rules/score { Timing, Verdict }
 import ../state/address
 import ../state/game
+import ../state/outcome
 import ../state/playback
 
 data GongRow { beat: Int, rang_on: Text = "–", verdict: Text = "–", tone: Text = "" }
@@ -15,7 +16,7 @@ GongRow is fields.Fields
 live is_forecast = not playback.is_pushed
 
 fn row_for(timing: Timing) -> GongRow {
-  is_known = @is_forecast or timing.has_rung(playback.now) or game.is_over
+  is_known = @is_forecast or timing.has_rung(playback.now) or outcome.is_over
   if not is_known { return GongRow { beat: timing.beat } }
   verdict = timing.verdict()
   GongRow {
@@ -41,7 +42,7 @@ pub view Results() {
     data_table.column("rang_on", @heading, sortable: false, numeric: true),
     data_table.column("verdict", "Timing", sortable: false),
   ]
-  live rows = game.timings.map(timing => row_for(timing))
+  live rows = outcome.timings.map(timing => row_for(timing))
   live gongs = data_table.table(@rows, row => "{row.beat}", @columns)
 
   <section class="results" class.foreseen={@is_forecast}>
@@ -55,16 +56,16 @@ pub view Results() {
       }
     </data_table.Table>
     <div class="outcome" role="status">
-      if game.is_over {
-        <Stars count={game.stars}/>
-        <strong>{summary(game.stars)}</strong>
+      if outcome.is_over {
+        <Stars count={outcome.stars}/>
+        <strong>{summary(outcome.stars)}</strong>
       } else if @is_forecast and not game.is_bare {
         <span class="muted">"A forecast. Only a push earns stars."</span>
       } else {
         <span class="muted">"Ring each gong on its beat."</span>
       }
     </div>
-    if game.is_over and game.stars >= 2 and DesertNumber.of(game.number + 1) is some(next) {
+    if outcome.is_over and outcome.stars >= 2 and DesertNumber.of(game.number + 1) is some(next) {
       <button class="onward" on.click={address.go_to(next)}>
         "On to desert {next}"<Icon name={icons.arrow_right}/>
       </button>

@@ -1,10 +1,11 @@
 import ../rules/tally
 import ../state/game
+import ../state/outcome
 import ../state/playback
 
 // Accounts for every tile.
 pub view TileBox() {
-  live counts = tally.count(game.layout, game.run, playback.now)
+  live counts = tally.count(game.layout, outcome.run, playback.now)
 
   <section class="tile-box">
     <h2>"{game.desert.tile_count} tiles"</h2>

@@ -2,10 +2,10 @@
 // run.
 import ../rules/pace { Millis, beat }
 import ../rules/score { Timing, on_beat_margin }
-import ../state/game
+import ../state/outcome
 import ../state/playback
 
-live beats = max((game.timings.last()?.beat else 0) + 1, game.duration.ceil_div(beat))
+live beats = max((outcome.timings.last()?.beat else 0) + 1, outcome.duration.ceil_div(beat))
 
 // Each flick adds at least a beat, so a flicked run can have more of them than there's room to
 // number.
@@ -25,7 +25,7 @@ pub view Timeline() {
         <line class="axis" x1="{x}%" x2="{x}%" y1="36" y2="48"/>
         <text class="count" x="{x}%" y="21">"{number}"</text>
       }
-      for timing in game.timings key timing.beat { <Note timing={timing}/> }
+      for timing in outcome.timings key timing.beat { <Note timing={timing}/> }
       if playback.is_pushed {
         <line class="playhead" x1="{percent(@shown)}%" x2="{percent(@shown)}%" y1="33" y2="51"/>
       }
