@@ -1,4 +1,4 @@
-// One sentence that says what to try next.
+// One sentence that says what to try next. In each table, the first row that matches wins.
 import icons { Icon }
 
 import ../rules/pull { Snag }
@@ -8,10 +8,23 @@ import ../state/game
 import ../state/hand
 import ../state/outcome
 import ../state/playback
-import ../state/toolbox
+import ../state/toolbox { Tool }
 
 pub view Coach() {
   <p class="coach" role="status"><Icon name={icons.compass}/><span>{advice()}</span></p>
+}
+
+// A snag comes first, since it answers what the player has just tried. A bare desert has no run
+// worth speaking of, even if it's pushed. After that, the advice follows the run's clock.
+fn advice() -> Text {
+  if hand.snag is some(snag) { return explanation(snag) }
+  if game.is_bare { return way_to_begin(toolbox.shows_mirage) }
+  if playback.is_playing { return "There it goes. Count along with the drum." }
+  if outcome.is_over and review(ending_of(outcome.timings), outcome.can_flick) is some(words) {
+    return words
+  }
+
+  plan_for(outcome.timings)
 }
 
 table explanation(snag: Snag) -> Str {
@@ -23,86 +36,83 @@ table explanation(snag: Snag) -> Str {
   :no_room            => "There's no room for the line there."
 }
 
-fn advice() -> Text {
-  if hand.snag is some(snag) { return explanation(snag) }
-  if game.is_bare and toolbox.shows_mirage {
-    return "The mirage shows one way to ring every gong in time. Trace it, or find your own."
-  }
+table way_to_begin(shows_mirage: Bool) -> Str {
+  true  => "The mirage shows one way to ring every gong in time. Trace it, or find your own."
+  false => "Drag from the tile on the round stone, and lead a line toward a gong."
+}
 
-  if game.is_bare {
-    return "Drag from the tile on the round stone, and lead a line toward a gong."
-  }
+// How a run went for its worst gong. One that's on the beat, but not perfect, is early or late.
+type Ending = perfect | early(beat: Int) | late(beat: Int) | flicked | silent
 
-  if playback.is_playing { return "There it goes. Count along with the drum." }
-  if outcome.can_flick { return offer_of_flick() }
-  if outcome.is_over and outcome.stars > 0 { return review(outcome.timings) }
-  if outcome.is_over and outcome.timings.any(timing => timing.is_flicked) {
-    return "A flicked gong still counts as silent. Smooth the sharp bend with Reshape."
-  }
+fn ending_of(results: [Timing]) -> Ending {
+  if results.any(timing => timing.is_flicked) { return :flicked }
+  worst = results.min_by(timing => timing.verdict().stars) else panic("a desert has gongs")
+  rang_at = worst.rings_at else return :silent
+  if worst.verdict() == :perfect { return :perfect }
+  if rang_at < worst.due() { :early(worst.beat) } else { :late(worst.beat) }
+}
 
+// A silent gong with nothing to flick gets no review, since the way to it has yet to be planned.
+table review(ending: Ending, can_flick: Bool) -> Text? {
+  :perfect            | true  => "Beautifully done. Flick the stalled line to see it fall, or Reshape its bend."
+  :perfect            | false => "Beautifully done. Drag along the beats to watch it again, or try the next desert."
+  :early(beat)        | true  => "Gong {beat} rang early. {reshape_or_flick}"
+  :early(beat)        | false => "Gong {beat} rang early. Reshape its line to make it longer, or take it over a dune."
+  :late(beat)         | true  => "Gong {beat} rang late. {reshape_or_flick}"
+  :late(beat)         | false => "Gong {beat} rang late. Reshape its line to make it shorter, or keep it to level sand."
+  :flicked or :silent | true  => "That bend is too sharp. Flick the next tile to see the rest fall, or smooth it with Reshape."
+  :flicked            | false => "A flicked gong still counts as silent. Smooth the sharp bend with Reshape."
+  :silent             | false => none
+}
+
+const reshape_or_flick = "Reshape its line, or Flick the stalled one to see it fall."
+
+// Pick up can't mend a line, so it only says what it does. With another tool, a silent gong matters
+// more than a miss, and what stops a line matters more than what to draw next.
+fn plan_for(forecast: [Timing]) -> Str {
   if toolbox.tool == :lift {
     return "Press a tile to put it back in the box, with all those after it."
   }
 
-  if outcome.stars == 3 { return "Every gong has a line. Give it a push!" }
-  if outcome.stars == 0 { return way_to_silent_gong() }
-  if toolbox.tool == :reshape { return how_to_reshape }
-  "Every gong has a line. Give it a push, or Reshape any that will miss its beat."
+  will_miss = forecast.any(timing => timing.verdict() is :early | :late | :on_beat)
+  will_all_ring = score.stars(forecast) > 0
+  if will_all_ring { return last_touch(toolbox.tool, will_miss) }
+  obstacle() else next_line(
+    toolbox.tool,
+    will_miss,
+    game.layout.boxed == 0,
+    game.layout.is_loose_end(game.tip),
+  )
 }
 
-fn offer_of_flick() -> Text {
-  if outcome.stars == 0 {
-    return "That bend is too sharp. Flick the next tile to see the rest fall, or smooth it with Reshape."
-  }
-
-  if outcome.stars == 3 {
-    return "Beautifully done. Flick the stalled line to see it fall, or Reshape its bend."
-  }
-
-  "{miss(worst_of(outcome.timings))} Reshape its line, or Flick the stalled one to see it fall."
+table last_touch(tool: Tool, will_miss: Bool) -> Str {
+  _        | false => "Every gong has a line. Give it a push!"
+  :reshape | true  => how_to_reshape
+  _        | true  => "Every gong has a line. Give it a push, or Reshape any that will miss its beat."
 }
 
-const how_to_reshape =
-  "Drag a tile to pull its line like a string, until the forecast meets the beat."
-
-fn way_to_silent_gong() -> Str {
+// A bend comes first, since smoothing it can change which wave is first at a crossing.
+fn obstacle() -> Str? {
   tiles = game.layout.tiles
-  will_miss = outcome.timings.any(timing => timing.verdict() is :early | :late | :on_beat)
   if indexes(tiles).any(index => is_after_sharp_bend(tiles, index)) {
     "The bend at the warning sign is too sharp. Pull a tile there with Reshape to smooth it."
   } else if outcome.run.fates.any(fate => fate is :blocked(_)) {
     "Only the first wave gets through a crossing. The other stops at the red cross."
-  } else if toolbox.tool == :reshape and will_miss {
-    how_to_reshape
-  } else if game.layout.boxed == 0 {
-    "The box is empty. Fork later, so that your lines share more of their tiles."
-  } else if toolbox.tool == :reshape {
-    "Drag a tile to pull its line, or choose Draw to lead one to a silent gong."
-  } else if game.layout.is_loose_end(game.tip) {
-    "Wander until a gong's forecast meets its beat. Then let go, and press that gong."
-  } else if will_miss {
-    "Drag from any tile to fork a new line, or Reshape one that misses its beat."
   } else {
-    "Drag from any tile to fork a new line toward another gong."
+    none
   }
 }
 
-fn worst_of(timings: [Timing]) -> Timing {
-  timings.min_by(timing => timing.verdict().stars) else panic("a desert has gongs")
+// Reshape can mend a miss even with an empty box, but no new line can be drawn then. An unfinished
+// line is led to its gong before another is forked.
+table next_line(tool: Tool, will_miss: Bool, is_box_empty: Bool, is_at_loose_end: Bool) -> Str {
+  :reshape | true  | _    | _    => how_to_reshape
+  _        | _     | true | _    => "The box is empty. Fork later, so that your lines share more of their tiles."
+  :reshape | _     | _    | _    => "Drag a tile to pull its line, or choose Draw to lead one to a silent gong."
+  _        | _     | _    | true => "Wander until a gong's forecast meets its beat. Then let go, and press that gong."
+  _        | true  | _    | _    => "Drag from any tile to fork a new line, or Reshape one that misses its beat."
+  _        | false | _    | _    => "Drag from any tile to fork a new line toward another gong."
 }
 
-fn miss(timing: Timing) -> Text {
-  side = if timing.has_rung(timing.due()) { "early" } else { "late" }
-  "Gong {timing.beat} rang {side}."
-}
-
-fn review(timings: [Timing]) -> Text {
-  worst = worst_of(timings)
-  if worst.verdict() == :perfect {
-    "Beautifully done. Drag along the beats to watch it again, or try the next desert."
-  } else if worst.has_rung(worst.due()) {
-    "{miss(worst)} Reshape its line to make it longer, or take it over a dune."
-  } else {
-    "{miss(worst)} Reshape its line to make it shorter, or keep it to level sand."
-  }
-}
+const how_to_reshape =
+  "Drag a tile to pull its line like a string, until the forecast meets the beat."

@@ -46,8 +46,10 @@ test "the advice for a miss is to reshape, before a push and after it" {
 
 test "a review is of the worst gong" {
   near_miss = Timing { beat: 2, rings_at: 1100 }
-  expect review([near_miss, Timing { beat: 3, rings_at: 1800 }]).starts_with("Gong 2 rang early")
-  expect review([near_miss, Timing { beat: 3, rings_at: 2400 }]).starts_with("Gong 3 rang late")
+  for (time, words) in [(1800, "Gong 2 rang early"), (2400, "Gong 3 rang late")] {
+    ending = ending_of([near_miss, Timing { beat: 3, rings_at: time }])
+    expect review(ending, each(false, true)) is some(text) and text.starts_with(words)
+  }
 }
 
 test "the advice follows the tool and the run, and another desert starts afresh" {
@@ -80,4 +82,10 @@ test "the advice follows the tool and the run, and another desert starts afresh"
   }
 
   expect counts(tab) == [0, 23, 157]
+}
+
+test "a flicked gong is reviewed even if another is silent, and a silent one alone isn't" {
+  silent = Timing { beat: 2, rings_at: none }
+  expect ending_of([silent, Timing { beat: 3, rings_at: 1800, is_flicked: true }]) == :flicked
+  expect review(ending_of([silent, Timing { beat: 3, rings_at: 1800 }]), false) is none
 }
