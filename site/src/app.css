@@ -15,11 +15,17 @@ aside { gap: 14px; }
 
 /* On an upright screen, the desert is turned (state/camera.stet), and the rest goes under it. */
 @media (orientation: portrait) {
-  /* The desert gets the height that the top bar and a borrowed run's notice leave. Each of those
-     has a row of buttons. Its size doesn't follow the browser's bars as they slide away. */
+  /* The desert gets the height that the top bar and a borrowed run's notice leave, whether or not
+     that shows. top_bar.css and borrowed.css each give their own height, and phone.tests checks the
+     fit. Its size doesn't follow the browser's bars as they slide away. */
   main {
-    --board-width: max(200px, (100svh - 9.75rem - 2 * var(--button-height)) * 640 / 1000);
-    --button-height: 2rem;
+    --button-height: 2rem; /* Stet's look sets this size, and the one for a finger below. */
+    --spacing-height: 2.25rem; /* The padding at the top and the foot, and two gaps between rows. */
+    --spare-height: 0.75rem; /* With the foot's padding, a fourth line of the notice in a wide font. */
+    --board-height: calc(
+      100svh - var(--top-bar-height) - var(--notice-height) - var(--spacing-height) - var(--spare-height)
+    );
+    --board-width: max(200px, var(--board-height) * 640 / 1000);
 
     grid-template-columns: minmax(0, max(400px, var(--board-width)));
     padding: 8px 10px;
@@ -29,13 +35,9 @@ aside { gap: 14px; }
   .stage :global(.board) { justify-self: center; width: min(100%, var(--board-width)); }
   .stage :global(.timeline), aside :global(:is(.results, .tile-box)) { order: 1; }
 
-  /* A borrowed run's notice shares a row with Push, so both fit and the desert doesn't move. */
-  .actions:has(:global(.borrowed)) { grid-template-columns: 80px minmax(0, 1fr); }
-  .actions:has(:global(.borrowed)) :global(.push) { flex-direction: column; height: auto; padding: 0; white-space: normal; }
-  .actions:has(:global(.borrowed)) :global(.paired) { grid-template: minmax(0, 1fr) 44px / minmax(0, 1fr); }
-  .actions:has(:global(.borrowed)) :global(.paired button) { min-height: 0; padding: 0; font-size: 1rem; line-height: 1.1; }
-  .actions:has(:global(.borrowed)) :global(.paired svg) { display: none; }
-  main:has(:global(.borrowed)) :global(.coach) { order: 1; }
+  /* The notice shares a row with Push, right under the desert, so the coach goes below them. */
+  .has-notice .actions { grid-template-columns: auto minmax(0, 1fr); }
+  .has-notice :global(.coach) { order: 1; }
 }
 
 @media (orientation: portrait) and (pointer: coarse) {

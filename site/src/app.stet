@@ -1,6 +1,7 @@
 import widgets/toasts
 import widgets/tooltips
 
+import ./state/game
 import ./state/keys
 import ./state/outside  // It has only tasks, which start with the page.
 import ./views/board { Board }
@@ -14,7 +15,7 @@ import ./views/tools { Tools }
 import ./views/top_bar { TopBar }
 
 view Page() {
-  <main class="dark" on.keydown={keys.press(event)}>
+  <main class="dark" class.has-notice={game.is_borrowed} on.keydown={keys.press(event)}>
     <TopBar/>
     <div class="stage">
       <Board/>
@@ -24,7 +25,7 @@ view Page() {
     <aside>
       // This takes the focus when Flick or one of the notice's buttons is pressed, and so goes.
       <div class="actions" tabindex="-1">
-        <PushButtons/>
+        <PushButtons is_beside_notice={game.is_borrowed}/>
         <BorrowedNotice/>
       </div>
       <Results/>

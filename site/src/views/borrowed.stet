@@ -1,4 +1,5 @@
 // Says that the run on the sand is from a link, and lets the player keep it or give it back.
+// On a phone, its words have to fit the height that borrowed.css gives.
 import ../state/game
 import ../state/moves
 
