@@ -3,7 +3,7 @@ import ./layout { Layout }
 import ./pace { Millis }
 import ./score { Timing }
 import ./tile { Tile, are_linked, indexes, is_after_sharp_bend }
-import ./wave { Fate, Run, has_stopped, is_lawful, topple, wave_time }
+import ./wave { Fate, Run, has_stopped, is_lawful, topple }
 
 // One push, and then this many flicks, or as many as there are stalled tiles for.
 pub fn play(tiles: [Tile], flicks: Int) -> Run {
@@ -13,6 +13,7 @@ pub fn play(tiles: [Tile], flicks: Int) -> Run {
   claim is_lawful(tiles, result) and has_stopped(tiles, result.fates)
   claim carries_on_from(topple(tiles), result)
   claim if flicks == 0 { result == topple(tiles) }
+  claim result.flicks.size <= max(flicks, 0) and only_flicks_pass_sharp_bends(tiles, result)
 
   var run = topple(tiles)
   for done in 0..flicks {
@@ -21,6 +22,7 @@ pub fn play(tiles: [Tile], flicks: Int) -> Run {
     invariant carries_on_from(topple(tiles), run)
     invariant if run.flicks.first() is some(first) { run.fates.has(:falls(first)) }
     invariant if done == 0 { run == topple(tiles) }
+    invariant run.flicks.size <= done and only_flicks_pass_sharp_bends(tiles, run)
 
     flick(tiles, edit run)
   }
@@ -103,6 +105,14 @@ spec fn carries_on_from(push: Run, run: Run) -> Bool {
   }) and adds_only_from(push.fates, run.fates, first)
 }
 
+spec fn only_flicks_pass_sharp_bends(tiles: [Tile], run: Run) -> Bool {
+  every index, fate in run.fates {
+    if is_after_sharp_bend(tiles, index) and fate != :unreached {
+      fate is :falls(time) and run.flicks.has(time)
+    }
+  }
+}
+
 pub proof fn a_run_has_the_stars_of_its_push(
   layout: Layout,
   flicks: Int,
@@ -124,37 +134,4 @@ pub proof fn a_run_has_the_stars_of_its_push(
   }
 
   claim score.stars(flicked) == score.stars(pushed)
-}
-
-pub proof fn no_tile_falls_twice(tiles: [Tile], flicks: Int, earlier: Int, later: Int) {
-  require are_linked(tiles) and 0 <= earlier < later < play(tiles, flicks).falls.size
-  claim play(tiles, flicks).falls[earlier] != play(tiles, flicks).falls[later]
-}
-
-// The brief's rule for crossings holds between any two waves, whether pushed or flicked.
-pub proof fn the_earlier_wave_still_passes(
-  tiles: [Tile],
-  flicks: Int,
-  one: Int,
-  other: Int,
-  time: Millis,
-  other_time: Millis,
-) {
-  require are_linked(tiles) and 0 <= one < tiles.size and tiles[one].rival == other
-
-  spec fates = play(tiles, flicks).fates
-
-  require wave_time(tiles, fates, one) == time and wave_time(tiles, fates, other) == other_time
-  require time < other_time or (time == other_time and tiles[one].line < tiles[other].line)
-
-  claim fates[one] == :falls(time) and fates[other] == :blocked(other_time)
-}
-
-pub proof fn a_crossing_still_works_once(tiles: [Tile], flicks: Int, one: Int, other: Int) {
-  require are_linked(tiles) and 0 <= one < tiles.size and tiles[one].rival == other
-  require not is_after_sharp_bend(tiles, one) and not is_after_sharp_bend(tiles, other)
-  require play(tiles, flicks).fates[one] != :unreached
-
-  spec fates = play(tiles, flicks).fates
-  claim (fates[one] is :falls(_)) != (fates[other] is :falls(_))
 }

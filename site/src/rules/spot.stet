@@ -36,7 +36,8 @@ pub fn turn(from: Heading, to: Heading) -> Int {
   claim -180 <= result < 180
   claim (from + result - to).floor_mod(360) == 0
 
-  (to - from + 180).floor_mod(360) - 180
+  // Each is reduced first, so that no two headings can overflow.
+  (to % 360 - from % 360 + 180).floor_mod(360) - 180
 }
 
 // The stretch of sand between a tile and the next one.

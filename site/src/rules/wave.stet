@@ -1,6 +1,6 @@
-// Works out what one push does to every tile. flick.stet carries a run on from there.
+// Works out what one push does to every tile. flick.stet carries a run on from there, and
+// laws.stet has the brief's rules for both.
 import ./pace { Millis }
-import ./spot
 import ./tile { Tile, are_linked, is_after_sharp_bend }
 
 // A tile is `blocked` if its wave got to the crossing just before it, and found it taken.
@@ -35,30 +35,9 @@ pub fn topple(tiles: [Tile]) -> Run {
   claim result.fates.size == tiles.size and result.flicks.is_empty()
   claim is_lawful(tiles, result) and has_stopped(tiles, result.fates)
 
-  // No tile falls twice.
-  claim every later in 0..result.falls.size {
-    every earlier in 0..later { result.falls[earlier] != result.falls[later] }
-  }
-
-  claim every index in 0..tiles.size {
-    result.falls.has(index) == (result.fates[index] is :falls(_))
-  }
-
   // A wave comes to just those tiles whose pushers fall toward them, and takes its time to do it.
   claim every index in 0..tiles.size {
     result.fates[index].arrival() == arrival(tiles, result.fates, index)
-  }
-
-  // Only a wave that's ahead of it at a crossing stops it.
-  claim every index in 0..tiles.size {
-    (result.fates[index] is :blocked(_)) == is_beaten(tiles, result.fates, index)
-  }
-
-  // Whatever their times and ages, two waves never both get through a crossing, or both stop at it.
-  claim every index, tile in tiles {
-    if tile.rival is some(rival) and result.fates[index] != :unreached {
-      (result.fates[index] is :falls(_)) != (result.fates[rival] is :falls(_))
-    }
   }
 
   var run = Run { fates: List.filled(tiles.size, Fate.unreached), falls: [] }
@@ -95,14 +74,15 @@ pub fn Run.carry_on(edit self, tiles: [Tile]) {
 // When a wave came over the gap before a tile. None does at a sharp bend, even if the tile is
 // flicked, so a flick takes no crossing there.
 pub fn wave_time(tiles: [Tile], fates: [Fate], index: Int) -> Millis? {
-  if is_after_sharp_bend(tiles, index) { none } else { fates[index].arrival() }
+  time = try fates[index].arrival()
+  if is_after_sharp_bend(tiles, index) { none } else { time }
 }
 
 // When a wave comes to a tile, given the falls that are known so far.
 pub fn arrival(tiles: [Tile], fates: [Fate], index: Int) -> Millis? {
   pusher = tiles[index].pusher else return 0
-  if is_after_sharp_bend(tiles, index) { return none }
-  (try fates[pusher].fall_time()) + tiles[index].delay
+  fall = try fates[pusher].fall_time()
+  if is_after_sharp_bend(tiles, index) { none } else { fall + tiles[index].delay }
 }
 
 // The wave that's on its way to a tile whose fate isn't settled yet.
@@ -198,40 +178,4 @@ spec fn is_beaten(tiles: [Tile], fates: [Fate], index: Int) -> Bool {
   time = wave_time(tiles, fates, index) else return false
   rival_time = wave_time(tiles, fates, rival) else return false
   is_ahead(tiles, Front { tile: rival, time: rival_time }, Front { tile: index, time })
-}
-
-// The rule for crossings, in the words of the brief.
-pub proof fn the_earlier_wave_passes(
-  tiles: [Tile],
-  one: Int,
-  other: Int,
-  time: Millis,
-  other_time: Millis,
-) {
-  require are_linked(tiles) and 0 <= one < tiles.size and tiles[one].rival == other
-  require topple(tiles).fates[one].arrival() == time
-  require topple(tiles).fates[other].arrival() == other_time
-  require time < other_time or (time == other_time and tiles[one].line < tiles[other].line)
-  claim topple(tiles).fates[one] == :falls(time)
-  claim topple(tiles).fates[other] == :blocked(other_time)
-}
-
-// No tile falls by itself, ahead of its wave, or round a sharp bend.
-pub proof fn a_tile_needs_a_push(tiles: [Tile], index: Int, pusher: Int, time: Millis) {
-  require are_linked(tiles) and 0 <= index < tiles.size and tiles[index].pusher == pusher
-  require topple(tiles).fates[index] == :falls(time)
-  claim topple(tiles).fates[pusher] is :falls(earlier) and earlier + tiles[index].delay == time
-  claim -40 <= spot.turn(tiles[pusher].heading, tiles[index].heading) <= 40
-}
-
-// A wave never peters out. Away from a crossing, it takes every gentle bend.
-pub proof fn a_wave_carries_on(tiles: [Tile], index: Int, pusher: Int, time: Millis) {
-  require are_linked(tiles) and 0 <= index < tiles.size and tiles[index].pusher == pusher
-  require topple(tiles).fates[pusher] == :falls(time) and tiles[index].rival is none
-  require -40 <= spot.turn(tiles[pusher].heading, tiles[index].heading) <= 40
-
-  // `arrival` returns unless a time or a heading overflows.
-  claim if arrival(tiles, topple(tiles).fates, index) returns _ {
-    topple(tiles).fates[index] is :falls(_)
-  }
 }
