@@ -1,5 +1,6 @@
 // The tiles that a player has set up, and those that are still in the box.
 import ./desert { Desert }
+import ./rebuild { Rebuild }
 import ./spot { Gap, Spot }
 import ./tile { Tile, are_linked, are_numbered_by_age, is_fork }
 
@@ -205,8 +206,8 @@ pub fn Layout.line_count(self) -> Int {
 
 // Puts a tile back in the box, with all those that it leads to. The first tile always stays. A
 // fork keeps its age, unless it's left as the only way on from its parent line, which it then
-// joins.
-pub fn Layout.lift(edit self, lifted: Int) {
+// joins. If `lifted` is none, no tile is picked up, and that joining is all that happens.
+pub fn Layout.lift(edit self, lifted: Int?) {
   spec before = old @tiles
   claim identical(@desert, old @desert) and @tiles.size == place_after(before, lifted, before.size)
 
@@ -228,82 +229,56 @@ pub fn Layout.lift(edit self, lifted: Int) {
     }
   }
 
-  var rest = Layout(@desert), new_places: List<Int?> = [0]
-  for index, tile in @tiles {
-    // The tiles are stood again in their old order.
-    invariant every later, found in new_places {
-      every earlier in 0..later {
-        if found is some(place) and new_places[earlier] is some(other) { other < place }
-      }
-    }
+  var rest = Rebuild(self)
+  for index in 1..@tiles.size {
+    invariant rest.places.size == index and is_lifted_so_far(self, lifted, rest)
 
-    // Nothing follows a tile that didn't before, so a line's next tile still finds its end free.
-    invariant every done, found in new_places {
-      if found is some(place) and not rest.is_end(place) {
-        any follower in 0..index { follower != lifted and @tiles[follower].pusher == done }
-      }
-    }
-
-    // The rest are the claims above, for the tiles that are done.
-    invariant new_places.size == max(index, 1)
-    invariant rest.tiles.size == place_after(@tiles, lifted, new_places.size)
-    invariant every done, place in new_places {
-      if stays(@tiles, lifted, done) {
-        place == place_after(@tiles, lifted, done)
-      } else {
-        place is none
-      }
-    }
-
-    invariant every done, found in new_places {
-      if found is some(place) {
-        0 <= place < rest.tiles.size
-          and (if @tiles[done].pusher is some(pusher) {
-            rest.tiles[place].spot == @tiles[done].spot
-              and rest.tiles[place].pusher == new_places[pusher]
-          })
-      }
-    }
-
-    invariant every done, found in new_places {
-      if found is some(place) {
-        is_fork(rest.tiles, place)
-          == (is_fork(@tiles, done) and not is_only_way_on(@tiles, lifted, done))
-      }
-    }
-
-    pusher = tile.pusher else continue
-    prove stays(@tiles, lifted, index)
-      == (index != lifted and pusher != lifted and new_places[pusher] is not none)
-    prove place_after(@tiles, lifted, index + 1)
-      == place_after(@tiles, lifted, index) + (if stays(@tiles, lifted, index) { 1 } else { 0 })
-    if index != lifted and pusher != lifted and new_places[pusher] is some(place) {
+    proof what_becomes_of_the_next_tile(self, lifted, rest)
+    is_lifted = index == lifted or @tiles[index].pusher == lifted
+    if not is_lifted and rest.next_pusher() is some(pusher) {
       stays_fork = is_fork(@tiles, index) and @has_sibling(index, apart_from: lifted)
-      prove stays_fork == (is_fork(@tiles, index) and not is_only_way_on(@tiles, lifted, index))
-      prove if not stays_fork { rest.is_end(place) }
-      spec so_far = rest.tiles
-      if not rest.stand(place, tile.spot, as_fork: stays_fork) {
+      if not rest.stand_next(pusher, stays_fork) {
         panic("taking tiles away can only make more room")
       }
-
-      prove every earlier in 0..so_far.size {
-        is_fork(rest.tiles, earlier) == is_fork(so_far, earlier)
-      }
-
-      new_places.push(rest.newest())
     } else {
-      new_places.push(none)
+      rest.skip_next()
     }
   }
 
-  self = rest
+  self = rest.layout
 }
 
-// Makes each fork that's the only way on from its parent line a part of it, by lifting no tile.
-pub fn Layout.join_lone_forks(edit self) { @lift(@tiles.size) }
+// Makes each fork that's the only way on from its parent line a part of it.
+pub fn Layout.join_lone_forks(edit self) { @lift(none) }
+
+// What `lift` claims, for the tiles that are done.
+spec fn is_lifted_so_far(original: Layout, lifted: Int?, rest: Rebuild) -> Bool {
+  (tiles, stood) = (original.tiles, rest.layout.tiles)
+  identical(rest.before, tiles)
+    and identical(rest.layout.desert, original.desert)
+    and rest.replaced is none
+    and stood.size == place_after(tiles, lifted, rest.places.size)
+    and (every done, place in rest.places {
+      if stays(tiles, lifted, done) {
+        place == place_after(tiles, lifted, done)
+      } else {
+        place is none
+      }
+    })
+    and (every done, found in rest.places {
+      if found is some(place) and tiles[done].pusher is some(pusher) {
+        stood[place].pusher == rest.places[pusher]
+      }
+    })
+    and (every done, found in rest.places {
+      if found is some(place) {
+        is_fork(stood, place) == (is_fork(tiles, done) and not is_only_way_on(tiles, lifted, done))
+      }
+    })
+}
 
 // Whether a tile is still standing once `lifted` has been picked up.
-pub spec fn stays(tiles: [Tile], lifted: Int, index: Int) -> Bool {
+pub spec fn stays(tiles: [Tile], lifted: Int?, index: Int) -> Bool {
   decreases max(index, 0)
 
   pusher = tiles.get(index)?.pusher else return index == 0
@@ -311,12 +286,31 @@ pub spec fn stays(tiles: [Tile], lifted: Int, index: Int) -> Bool {
 }
 
 // Where in the list a tile that stays is then.
-pub spec fn place_after(tiles: [Tile], lifted: Int, index: Int) -> Int {
+pub spec fn place_after(tiles: [Tile], lifted: Int?, index: Int) -> Int {
   range_list(0, index).count(earlier => stays(tiles, lifted, earlier))
 }
 
-pub spec fn is_only_way_on(tiles: [Tile], lifted: Int, index: Int) -> Bool {
+pub spec fn is_only_way_on(tiles: [Tile], lifted: Int?, index: Int) -> Bool {
   every other, tile in tiles {
     if tile.pusher == tiles[index].pusher { other == index or other == lifted }
   }
+}
+
+// The next tile stays unless it's lifted or its pusher has gone. If it isn't to be a fork, it finds
+// its pusher's end free.
+proof fn what_becomes_of_the_next_tile(original: Layout, lifted: Int?, rest: Rebuild) {
+  spec tiles = original.tiles
+  spec index = rest.places.size
+
+  require index < tiles.size and is_lifted_so_far(original, lifted, rest)
+
+  claim stays(tiles, lifted, index)
+    == (index != lifted and tiles[index].pusher != lifted and rest.next_pusher() is not none)
+  claim place_after(tiles, lifted, index + 1)
+    == place_after(tiles, lifted, index) + (if stays(tiles, lifted, index) { 1 } else { 0 })
+  claim if rest.next_pusher() is some(pusher) and not rest.layout.is_end(pusher) {
+    is_fork(tiles, index) and not is_only_way_on(tiles, lifted, index)
+  }
+
+  prove every done, found in rest.places { found is none or done == 0 or done != lifted }
 }

@@ -1,15 +1,15 @@
 // Swaps the tiles between two pins for others, and keeps the rest.
 import ./layout { Layout }
+import ./rebuild { Rebuild, is_chain }
 import ./spot { Spot }
 import ./stretch { is_between }
-import ./tile { Tile, are_linked, is_after_sharp_bend, is_fork }
+import ./tile { Tile, is_after_sharp_bend, is_fork }
 
 // The layout with tiles at `spots`, in place of those between the pins `from` and `to`. It's none
 // if a tile wouldn't fit, a sharp bend would be made, or a tile that stays would gain or lose a
 // gong.
 //
-// The order of the tiles is all that a save keeps of the lines' ages. So they're stood again in
-// their old order, with the new ones where the old stretch began.
+// In the list of tiles, the new ones go where the old stretch began, so that lines keep their ages.
 pub fn spliced(layout: Layout, from: Int, to: Int, spots: [Spot]) -> Layout? {
   require 0 <= from < to < layout.tiles.size and not spots.is_empty()
   claim if result is some(after) {
@@ -44,87 +44,32 @@ pub fn spliced(layout: Layout, from: Int, to: Int, spots: [Spot]) -> Layout? {
   tiles = layout.tiles
   first = try first_between(tiles, from, to)
   if tiles[first].pusher != from { return none }
-  var rebuilt = Layout(layout.desert), places: List<Int?> = [0]
+  var rebuilt = Rebuild(layout)
   for index in 1..tiles.size {
-    invariant places.size == index and identical(rebuilt.desert, layout.desert)
-    invariant (swapped_before(tiles, from, to, index) == 0) == (index <= first)
-    invariant rebuilt.tiles.size == new_place(tiles, from, to, spots.size, index)
-    invariant every done, found in places {
-      if is_between(tiles, from, to, done) {
-        found is none
-      } else {
-        found == new_place(tiles, from, to, spots.size, done)
-      }
-    }
+    invariant rebuilt.places.size == index and identical(rebuilt.before, tiles)
+    invariant identical(rebuilt.layout.desert, layout.desert)
+    invariant is_placed_so_far(rebuilt, from, to, first, spots.size)
+    invariant is_spliced_so_far(rebuilt, from, to, first, spots)
 
-    // The tiles are stood again in their old order, on either side of the new ones.
-    invariant every later, found in places {
-      every earlier in 0..later {
-        if found is some(place) and places[earlier] is some(other) { other < place }
-      }
-    }
-
-    invariant every done, found in places {
-      if done < first {
-        found == done
-      } else if found is some(place) {
-        first + spots.size <= place < rebuilt.tiles.size
-      }
-    }
-
-    // Nothing follows a tile that didn't before, so a line's next tile still finds its end free.
-    invariant if first < index <= to { rebuilt.is_end(first + spots.size - 1) }
-    invariant every done, found in places {
-      if found is some(place) and not rebuilt.is_end(place) {
-        any follower in 0..index { tiles[follower].pusher == done }
-      }
-    }
-
-    // The rest are the claims above, for the tiles that are done.
-    invariant every done, found in places {
-      if found is some(place) and tiles[done].pusher is some(pusher) {
-        is_kept(tiles, done, rebuilt.tiles, place)
-          and (if done == to {
-            rebuilt.tiles[place].pusher == first + spots.size - 1
-              and not is_after_sharp_bend(rebuilt.tiles, place)
-          } else {
-            places[pusher] is not none and rebuilt.tiles[place].pusher == places[pusher]
-          })
-      }
-    }
-
-    invariant if index > first {
-      is_chain(rebuilt.tiles, first, from, spots)
-        and is_fork(rebuilt.tiles, first) == is_fork(tiles, first)
-    }
-
-    pusher = tiles[index].pusher else panic("only the first tile has no pusher")
-    spec so_far = rebuilt.tiles
     if index == first {
-      prove places[from] == from
-      prove is_fork(tiles, index) or rebuilt.is_end(from)
-      if not stand_chain(edit rebuilt, from, spots, is_fork(tiles, index)) { return none }
-      proof keeps_forks_and_bends(rebuilt.tiles, so_far)
+      if not rebuilt.replace_next(from, spots) { return none }
+    } else if is_between(tiles, from, to, index) {
+      rebuilt.skip_next()
+    } else {
+      pusher = if index == to { first + spots.size - 1 } else { try rebuilt.next_pusher() }
+      if not rebuilt.stand_next(pusher, is_fork(tiles, index)) { return none }
+      may_be_sharp = index != to and is_after_sharp_bend(tiles, index)
+      if is_newest_spoiled(rebuilt.layout, tiles[index].gong, may_be_sharp) { return none }
     }
-
-    if is_between(tiles, from, to, index) {
-      places.push(none)
-      continue
-    }
-
-    after = if index == to { first + spots.size - 1 } else { try places[pusher] }
-    prove is_fork(tiles, index) or rebuilt.is_end(after)
-    if not rebuilt.stand(after, tiles[index].spot, as_fork: is_fork(tiles, index)) { return none }
-    proof keeps_forks_and_bends(rebuilt.tiles, so_far)
-    place = rebuilt.newest()
-    may_be_sharp = index != to and is_after_sharp_bend(tiles, index)
-    if is_after_sharp_bend(rebuilt.tiles, place) and not may_be_sharp { return none }
-    if rebuilt.tiles[place].gong != tiles[index].gong { return none }
-    prove is_kept(tiles, index, rebuilt.tiles, place)
-    places.push(place)
   }
 
-  rebuilt
+  rebuilt.layout
+}
+
+// Whether the tile that was just stood again has gained or lost a gong, or is turned too sharply.
+fn is_newest_spoiled(layout: Layout, old_gong: Int?, may_be_sharp: Bool) -> Bool {
+  (is_after_sharp_bend(layout.tiles, layout.newest()) and not may_be_sharp)
+    or layout.tiles[layout.newest()].gong != old_gong
 }
 
 fn first_between(tiles: [Tile], from: Int, to: Int) -> Int? {
@@ -133,35 +78,6 @@ fn first_between(tiles: [Tile], from: Int, to: Int) -> Int? {
   }
 
   none
-}
-
-// Stands each tile after the one before. It returns false if one won't fit, or makes a sharp bend.
-fn stand_chain(edit layout: Layout, from: Int, spots: [Spot], as_fork: Bool) -> Bool {
-  spec before = old layout.tiles
-  claim identical(layout.desert, old layout.desert) and begins_with(layout.tiles, before)
-  claim if result {
-    layout.tiles.size == before.size + spots.size
-      and is_chain(layout.tiles, before.size, from, spots)
-  }
-
-  claim if result and not spots.is_empty() {
-    is_fork(layout.tiles, before.size) == (as_fork or not (old layout).is_end(from))
-  }
-
-  for step, spot in spots {
-    invariant identical(layout.desert, old layout.desert) and begins_with(layout.tiles, before)
-    invariant layout.tiles.size == before.size + step
-      and is_chain(layout.tiles, before.size, from, spots[..step])
-    invariant if step > 0 {
-      is_fork(layout.tiles, before.size) == (as_fork or not (old layout).is_end(from))
-    }
-
-    pusher = if step == 0 { from } else { layout.newest() }
-    if not layout.stand(pusher, spot, as_fork: as_fork and step == 0) { return false }
-    if is_after_sharp_bend(layout.tiles, layout.newest()) { return false }
-  }
-
-  true
 }
 
 pub spec fn swapped_before(tiles: [Tile], from: Int, to: Int, index: Int) -> Int {
@@ -184,25 +100,43 @@ pub spec fn is_kept(before: [Tile], index: Int, after: [Tile], place: Int) -> Bo
     and (is_after_sharp_bend(before, index) or not is_after_sharp_bend(after, place))
 }
 
-// From `start` on, tiles stand at `spots`, each after the one before, with no sharp bend.
-pub spec fn is_chain(tiles: [Tile], start: Int, from: Int, spots: [Spot]) -> Bool {
-  0 <= start and start + spots.size <= tiles.size and every step, spot in spots {
-    tiles[start + step].spot == spot
-      and tiles[start + step].pusher == (if step == 0 { from } else { start + step - 1 })
-      and not is_after_sharp_bend(tiles, start + step)
-  }
+// The tiles that are done are at their new places, on either side of the `added` ones, which begin
+// at `first`.
+spec fn is_placed_so_far(rebuilt: Rebuild, from: Int, to: Int, first: Int, added: Int) -> Bool {
+  (tiles, next) = (rebuilt.before, rebuilt.places.size)
+  (swapped_before(tiles, from, to, next) == 0) == (next <= first)
+    and (rebuilt.replaced is none) == (next <= first)
+    and rebuilt.layout.tiles.size == new_place(tiles, from, to, added, next)
+    and (every done, found in rebuilt.places {
+      if is_between(tiles, from, to, done) {
+        found is none
+      } else {
+        found == new_place(tiles, from, to, added, done)
+      }
+    })
+    and (every done, found in rebuilt.places {
+      if done < first { found == done } else if found is some(place) { first + added <= place }
+    })
 }
 
-// The earlier tiles are still there, though some may have been crossed.
-spec fn begins_with(tiles: [Tile], earlier: [Tile]) -> Bool {
-  earlier.size <= tiles.size
-    and every index, tile in earlier { tiles[index] == Tile { ..tile, rival: tiles[index].rival } }
-}
-
-proof fn keeps_forks_and_bends(tiles: [Tile], earlier: [Tile]) {
-  require are_linked(earlier) and begins_with(tiles, earlier)
-  claim every index in 0..earlier.size { is_fork(tiles, index) == is_fork(earlier, index) }
-  claim every index in 0..earlier.size {
-    is_after_sharp_bend(tiles, index) == is_after_sharp_bend(earlier, index)
-  }
+// What `spliced` claims, for the tiles that are done. The new ones' end is free for the later pin.
+spec fn is_spliced_so_far(rebuilt: Rebuild, from: Int, to: Int, first: Int, spots: [Spot]) -> Bool {
+  (tiles, stood, next) = (rebuilt.before, rebuilt.layout.tiles, rebuilt.places.size)
+  last = first + spots.size - 1
+  (every done, found in rebuilt.places {
+    if found is some(place) and tiles[done].pusher is some(pusher) {
+      is_kept(tiles, done, stood, place)
+        and (if done == to {
+          stood[place].pusher == last and not is_after_sharp_bend(stood, place)
+        } else {
+          rebuilt.places[pusher] is not none and stood[place].pusher == rebuilt.places[pusher]
+        })
+    }
+  })
+    and (if next > first {
+      is_chain(stood, first, from, spots) and is_fork(stood, first) == is_fork(tiles, first)
+    })
+    and (if first < next <= to {
+      every tile in stood { tile.pusher != last }
+    })
 }
