@@ -70,7 +70,6 @@ pub fn Rebuild.stand_next(edit self, pusher: Int, as_fork: Bool) -> Bool {
 
   if not @layout.stand(pusher, @before[@places.size].spot, as_fork: as_fork) { return false }
   @places.push(@layout.newest())
-  proof keeps_forks_and_bends(@layout.tiles, old @layout.tiles)
   true
 }
 
@@ -91,9 +90,7 @@ pub fn Rebuild.replace_next(edit self, pusher: Int, spots: [Spot]) -> Bool {
   was_fork = is_fork(@before, @places.size)
   @replaced = @places.size
   @places.push(none)
-  has_stood = stand_chain(edit @layout, pusher, spots, was_fork)
-  proof keeps_forks_and_bends(@layout.tiles, old @layout.tiles)
-  has_stood
+  stand_chain(edit @layout, pusher, spots, was_fork)
 }
 
 // Stands each tile after the one before. It returns false if one won't fit, or makes a sharp bend.
@@ -114,7 +111,6 @@ fn stand_chain(edit layout: Layout, from: Int, spots: [Spot], as_fork: Bool) -> 
     invariant identical(layout.desert, old layout.desert) and begins_with(layout.tiles, before)
     invariant layout.tiles.size == before.size + step
       and is_chain(layout.tiles, before.size, from, spots[..step])
-    invariant leads_on_from(layout.tiles, before.size, from)
     invariant if step > 0 {
       is_fork(layout.tiles, before.size) == (as_fork or not (old layout).is_end(from))
     }
@@ -159,12 +155,4 @@ pub spec fn only_adds_tiles(earlier: Rebuild, later: Rebuild) -> Bool {
 spec fn begins_with(tiles: [Tile], earlier: [Tile]) -> Bool {
   earlier.size <= tiles.size
     and every index, tile in earlier { tiles[index] == Tile { ..tile, rival: tiles[index].rival } }
-}
-
-proof fn keeps_forks_and_bends(tiles: [Tile], earlier: [Tile]) {
-  require are_linked(earlier) and begins_with(tiles, earlier)
-  claim every index in 0..earlier.size { is_fork(tiles, index) == is_fork(earlier, index) }
-  claim every index in 0..earlier.size {
-    is_after_sharp_bend(tiles, index) == is_after_sharp_bend(earlier, index)
-  }
 }

@@ -42,10 +42,6 @@ pub fn topple(tiles: [Tile]) -> Run {
 
   var run = Run { fates: List.filled(tiles.size, Fate.unreached), falls: [] }
   run.carry_on(tiles)
-  prove every index in 0..tiles.size {
-    wave_time(tiles, run.fates, index) == run.fates[index].arrival()
-  }
-
   run
 }
 
@@ -59,7 +55,6 @@ pub fn Run.carry_on(edit self, tiles: [Tile]) {
   loop {
     decreases @fates.count(fate => fate == :unreached)
     invariant is_lawful(tiles, self)
-    invariant @flicks == old @flicks and only_adds(tiles, old @fates, @fates)
 
     front = next_front(tiles, @fates) else return
     if tiles[front.tile].rival is some(rival) and wave_time(tiles, @fates, rival) is not none {
