@@ -5,6 +5,8 @@ import extra/undo
 import ../rules/draft { Draft, Shape }
 import ../rules/layout { Layout }
 import ../rules/puzzle { DesertNumber, generate }
+import ../rules/spot { Spot }
+import ../rules/stroke { Stroke }
 import ./address
 import ./saves
 
@@ -13,12 +15,15 @@ pub var puzzle = generate(@number)
 pub var draft = Draft(saves.layout_in(@number, @puzzle.desert))
 var history = undo.History<Draft>.new(max_steps: 200)
 
-// What a drag would leave if it ended now. It's shown in place of the draft's own tiles.
-var preview: Shape? = none
+// While `has_preview`, this is what a drag would leave if it ended now, and is shown in place of
+// the draft. It isn't an optional, since the page can follow a record field by field, which spares
+// it all work for a move of the pointer that lays nothing.
+var preview = Shape { layout: @draft.layout, tip: @draft.tip }
+var has_preview = false
 
 pub live desert = @puzzle.desert
-pub live layout = @preview?.layout else @draft.layout
-pub live tip = @preview?.tip else @draft.tip
+pub live layout = if @has_preview { @preview.layout } else { @draft.layout }
+pub live tip = if @has_preview { @preview.tip } else { @draft.tip }
 pub live is_bare = @layout.tiles.size == 1
 pub live is_borrowed = @draft.is_borrowed()
 pub live would_replace_own = @draft.would_replace_own(@layout)
@@ -37,12 +42,21 @@ pub fn start_from(saved: Layout) {
   @history.clear()
 }
 
-pub fn show_preview(take shape: Shape) { @preview = shape }
+pub fn show_preview(take shape: Shape) {
+  @preview = shape
+  @has_preview = true
+}
 
-pub fn drop_preview() { @preview = none }
+pub fn draw_in_preview(edit stroke: Stroke, pointer: Spot) {
+  stroke.follow(edit @preview.layout, pointer)
+  @preview.tip = stroke.tip
+}
+
+pub fn drop_preview() { @has_preview = false }
 
 pub fn keep_preview() {
-  if @preview.take() is some(shape) { rearrange(shape) }
+  if @has_preview { rearrange(@preview) }
+  drop_preview()
 }
 
 pub fn circle(index: Int) { @draft.tip = index }

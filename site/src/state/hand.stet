@@ -34,6 +34,7 @@ pub live snag: Snag? = match @grip {
 }
 
 pub fn begin_drawing(from: Int, spot: Spot) {
+  game.show_preview(Shape { layout: game.layout, tip: from })
   @grip = :drawing(Stroke { tip: from })
   drag_to(spot)
 }
@@ -51,11 +52,7 @@ pub fn begin_pull(index: Int, pressed: Spot) {
 
 pub fn drag_to(spot: Spot) {
   match edit @grip {
-    :drawing(stroke) => {
-      var layout = copy game.layout
-      stroke.follow(edit layout, spot)
-      game.show_preview(Shape { layout, tip: stroke.tip })
-    }
+    :drawing(stroke) => game.draw_in_preview(edit stroke, spot)
     :pulling(held, pressed, refusal) => {
       refusal = none
       is_still = spot.is_within(tremor, pressed)
