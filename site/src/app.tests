@@ -1,6 +1,6 @@
 import test_tabs { css, open_tab }
 
-import ./player { counts }
+import ./player { best, counts, timings, wait_for_end }
 import ./rules/puzzle
 
 with test_tabs
@@ -12,6 +12,16 @@ test "the page opens on the first desert, with one tile standing" {
   expect tab.texts(css(".gong .disc")) == desert.gongs.map(gong => "{gong.beat}")
   expect tab.attribute(css(".domino"), "transform")
     == "translate({desert.start.x} {desert.start.y})"
+}
+
+test "the README's first run plays as it's shown" {
+  set_time_limit(120s)
+  tab = open_tab("/?desert=1")
+  tab.set_frame_rate(4)
+  for key in ["9"] + List.filled(15, "[") + ["6", "]", "4", "p"] { tab.press(key) }
+  wait_for_end(tab)
+  expect counts(tab) == [78, 0, 102] and best(tab) == "1 of 3 stars"
+  expect timings(tab) == ["4 2.96 Early", "6 5.64 Early", "9 6.69 Early"]
 }
 
 test "no series of random steps breaks the page, or loses a tile" {
